@@ -1,0 +1,18 @@
+# Notes
+
+## Open questions about the spec
+- **The old Python module wasn't supplied.** The spec says that it's "built first", so it's written
+  here, as legacy/boarding.py. Its suitability rules are our guess at a school's, and need confirming.
+- **Whose uncovered nights mustn't grow?** We take the total over all puppies. When beds run short,
+  the puppy that goes without may not be the one that the old method left out.
+- **What is a handover?** We count each change of place during an absence. An uncovered stretch is a
+  place too, since someone will have to take the puppy, so a gap never hides a handover. The raiser's
+  own drop-off and pick-up are the same in every plan, and aren't counted.
+
+## Rules that must always hold
+1. Each night that a puppy is away, it has exactly one host or is flagged as uncovered.
+2. No home has more puppies on a night than its limit.
+3. Puppies that must be kept apart never spend a night in the same home.
+4. A puppy only stays with a household that passed the old suitability check, and is free that night.
+5. Fewer handovers are never bought with more uncovered nights. The whole-stay plan never has more
+   uncovered nights than the old method's, and only has more handovers if it covers more nights.
