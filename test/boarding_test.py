@@ -1,0 +1,63 @@
+#!/usr/bin/env python3
+"""Tests the old Python module by itself."""
+import sys
+import unittest
+from datetime import date, timedelta
+from pathlib import Path
+
+sys.dont_write_bytecode = True
+sys.path.insert(0, str(Path(__file__).resolve().parent.parent / "legacy"))
+from boarding import Absence, Household, Puppy, is_suitable, place_night_by_night
+
+
+def july(day):
+    return date(2027, 7, day)
+
+
+def away(name="Alfie", first=1, last=1, born=date(2026, 7, 1), **needs):
+    return Absence(Puppy(name, born, **needs), july(first), july(last))
+
+
+def home(name="Baker", first=1, last=31, limit=1, **details):
+    return Household(name, limit, ((july(first), july(last)),), **details)
+
+
+def place(absences, homes, keep_apart=()):
+    """Gives each absence as a word, with its host's initial or a dash for each night."""
+    plan = place_night_by_night(absences, homes, keep_apart)
+    return ["".join(bed.name[0] if bed else "-" for bed in beds) for beds in plan]
+
+
+class Suitability(unittest.TestCase):
+    def test_a_puppy_avoids_only_what_it_cannot_live_with(self):
+        chaser = away(cannot_live_with=frozenset({"cats"}))
+        self.assertFalse(is_suitable(home(lives_with=frozenset({"cats", "dogs"})), chaser))
+        self.assertTrue(is_suitable(home(lives_with=frozenset({"dogs"})), chaser))
+
+    def test_a_fenced_garden_matters_only_if_it_is_needed(self):
+        self.assertTrue(is_suitable(home(), away()))
+        self.assertFalse(is_suitable(home(), away(needs_fenced_garden=True)))
+        self.assertTrue(is_suitable(home(has_fenced_garden=True), away(needs_fenced_garden=True)))
+
+    def test_a_puppy_may_be_left_for_longer_from_26_weeks(self):
+        for days_old, most_hours in [(181, 2), (182, 4)]:
+            absence = away(born=july(1) - timedelta(days=days_old))
+            self.assertTrue(is_suitable(home(hours_alone=most_hours), absence))
+            self.assertFalse(is_suitable(home(hours_alone=most_hours + 1), absence))
+
+
+class Placement(unittest.TestCase):
+    def test_the_first_suitable_bed_is_taken_without_looking_ahead(self):
+        homes = [home("Adams", hours_alone=8), home("Baker", last=2), home("Chen")]
+        self.assertEqual(place([away(last=4)], homes), ["BBCC"])
+
+    def test_a_puppy_keeps_its_bed_when_another_arrives(self):
+        absences = [away("Alfie", 2, 4), away("Bess", 1, 3)]
+        self.assertEqual(place(absences, [home()]), ["--B", "BBB"])
+
+    def test_a_home_is_shared_up_to_its_limit_by_puppies_that_may_meet(self):
+        absences = [away(name) for name in ["Alfie", "Bess", "Cleo", "Digby"]]
+        self.assertEqual(place(absences, [home(limit=2)], [["Bess", "Alfie"]]), ["B", "-", "B", "-"])
+
+
+unittest.main()
