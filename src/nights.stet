@@ -1,0 +1,55 @@
+// Runs of nights. A night is known by the date of its evening.
+import json { Json }
+import time { Date }
+
+pub type Night = time.DayNumber
+
+// A run of nights as people write it. Both ends are included.
+pub data Dates { first_night: Date, last_night: Date }
+  where first_night.day_number() <= last_night.day_number(), "last_night is before first_night"
+
+pub Dates is Json
+
+// The same as numbers, for planning.
+pub data Span { first: Night, last: Night } where first <= last
+
+pub fn Dates.span(self) -> Span {
+  Span { first: @first_night.day_number(), last: @last_night.day_number() }
+}
+
+pub fn Span.dates(self) -> Dates {
+  Dates { first_night: Date.from_day_number(@first), last_night: Date.from_day_number(@last) }
+}
+
+pub fn Span.night_count(self) -> Size { @last - @first + 1 }
+
+pub fn Span.has(self, night: Int) -> Bool { @first <= night <= @last }
+
+// Joins the spans that overlap or follow straight on from each other, and puts them in order.
+pub fn merged(spans: [Span]) -> List<Span> {
+  // No night is lost or made up, and none is in two spans.
+  claim every night: Int {
+    result.any(span => span.has(night)) == spans.any(span => span.has(night))
+  }
+
+  claim every later in 0..result.size {
+    every earlier in 0..later { result[earlier].last + 1 < result[later].first }
+  }
+
+  in_order = spans.sorted_by(span => span.first)
+  var joined = List<Span>()
+  for at, next in in_order {
+    invariant every span in joined { at > 0 and span.first <= in_order[at - 1].first }
+    invariant every night: Int {
+      joined.any(span => span.has(night)) == in_order[..at].any(span => span.has(night))
+    }
+
+    if joined.last() is some(latest) and next.first <= latest.last + 1 {
+      joined[joined.size - 1] = Span { first: latest.first, last: max(latest.last, next.last) }
+    } else {
+      joined.push(next)
+    }
+  }
+
+  joined
+}
