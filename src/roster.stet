@@ -1,0 +1,113 @@
+// The school's file of puppies and hosts.
+import json { Json }
+import time { Date }
+import unicode
+import ./nights { Dates }
+
+// Positions in the roster's lists.
+pub type PuppyId = Size
+pub type HostId = Size
+
+pub type Name = Text where not it.is_blank(), "can't be blank"
+pub type HoursPerDay = Int where 0 <= it <= 24
+pub type Limit = Int where it >= 0
+pub type Company = cats | dogs | small_pets | small_children
+
+pub data Puppy {
+  name: Name,
+  born: Date,
+  away: List<Dates>,
+  cannot_live_with: List<Company> = [],
+  needs_fenced_garden: Bool = false,
+}
+
+pub data Host {
+  name: Name,
+  limit: Limit,  // The most puppies on any one night.
+  free: List<Dates>,
+  hours_alone: HoursPerDay,  // The longest that a puppy would be left.
+  lives_with: List<Company> = [],
+  has_fenced_garden: Bool = false,
+}
+
+pub data Roster {
+  puppies: List<Puppy>,
+  hosts: List<Host>,
+  keep_apart: List<List<Name>> = [],  // No two puppies in a group may share a home.
+}
+
+pub Roster is Json
+
+// An unbroken run of nights for which a puppy's raiser is away.
+pub data Trip { puppy: PuppyId, dates: Dates }
+
+pub data InvalidRoster { message: Text }
+
+pub fn Roster.parse(source: [u8]) -> Roster {
+  // Unknown fields are refused, or a misspelled keep_apart would silently be dropped.
+  roster = json.decode_strict<Roster>(source) catch e { fail InvalidRoster { message: "{e}" } }
+
+  puppy_names = roster.puppies.map(puppy => puppy.name)
+  check_distinct("puppies", puppy_names)
+  check_distinct("hosts", roster.hosts.map(host => host.name))
+  for group in roster.keep_apart { check_group(group, puppy_names) }
+  for puppy in roster.puppies {
+    if puppy.away.any(dates => dates.first_night < puppy.born) {
+      fail InvalidRoster { message: "puppies: {puppy.name} is away before being born" }
+    }
+  }
+
+  roster
+}
+
+fn check_distinct(list_name: Str, names: [Name]) {
+  var seen = Set<Text>()
+  for name in names {
+    if not seen.add(unicode.name_key(name)) {
+      fail InvalidRoster { message: "{list_name}: {name} is listed twice" }
+    }
+  }
+}
+
+fn check_group(group: [Name], puppy_names: [Name]) {
+  if group.size < 2 {
+    fail InvalidRoster { message: "keep_apart: a group needs two or more names" }
+  }
+
+  check_distinct("keep_apart", group)
+  if group.first_where(name => not puppy_names.has(name)) is some(unknown) {
+    fail InvalidRoster { message: "keep_apart: there's no puppy named {unknown}" }
+  }
+}
+
+// Returns the trips in order of their first nights. A puppy's entries that overlap or touch make
+// one trip, so it never needs two beds on one night.
+pub fn Roster.trips(self) -> List<Trip> {
+  var trips = List<Trip>()
+  for id, puppy in @puppies {
+    for span in nights.merged(puppy.away.map(dates => dates.span())) {
+      trips.push(Trip { puppy: id, dates: span.dates() })
+    }
+  }
+
+  trips.sorted_by(trip => trip.dates.first_night.day_number())
+}
+
+// Returns the puppies that mustn't share a home with this one.
+pub fn Roster.apart_from(self, puppy: PuppyId) -> List<PuppyId> {
+  require puppy < @puppies.size
+  claim every other in 0..@puppies.size {
+    result.has(other)
+      == (other != puppy and @keep_apart.any(group => {
+        group.has(@puppies[puppy].name) and group.has(@puppies[other].name)
+      }))
+  }
+
+  groups = @keep_apart.filter(group => group.has(@puppies[puppy].name))
+  var others = List<PuppyId>()
+  for id, other in @puppies {
+    if id != puppy and groups.any(group => group.has(other.name)) { others.push(id) }
+  }
+
+  others
+}

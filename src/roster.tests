@@ -1,0 +1,59 @@
+const valid = `
+  {
+    "puppies": [
+      {"name": "Alfie", "born": "2026-09-01", "away": [
+        {"first_night": "2027-07-05", "last_night": "2027-07-08"},
+        {"first_night": "2027-07-03", "last_night": "2027-07-06"}
+      ]},
+      {"name": "Bess", "born": "2026-10-01", "cannot_live_with": ["cats"], "away": [
+        {"first_night": "2027-07-01", "last_night": "2027-07-01"}
+      ]},
+      {"name": "Cleo", "born": "2026-11-01", "away": []}
+    ],
+    "hosts": [
+      {"name": "Baker", "limit": 1, "hours_alone": 2, "free": []},
+      {"name": "Chen", "limit": 0, "hours_alone": 0, "free": []}
+    ],
+    "keep_apart": [["Alfie", "Bess"], ["Cleo", "Bess"]]
+  }
+  `
+
+// Returns the message for the valid roster with one mistake put in it.
+fn complaint(right: Str, wrong: Str) -> Text {
+  _ = Roster.parse(valid.replace(right, wrong)) catch e { return e.message }
+  "accepted"
+}
+
+test "overlapping entries make one trip, and trips are in date order" {
+  trips = Roster.parse(valid).trips()
+  expect trips.map(trip => "{trip.puppy} {trip.dates.first_night} {trip.dates.last_night}")
+    == ["1 2027-07-01 2027-07-01", "0 2027-07-03 2027-07-08"]
+}
+
+test "keeping apart goes both ways, but doesn't pass from one group to another" {
+  roster = Roster.parse(valid)
+  expect [0, 1, 2].map(puppy => roster.apart_from(puppy)) == [[1], [0, 2], [1]]
+}
+
+test "names that can't be told apart are refused" {
+  expect complaint(`"name": "Cleo"`, `"name": "ALFIE"`) == "puppies: ALFIE is listed twice"
+  expect complaint("Chen", "Baker") == "hosts: Baker is listed twice"
+  expect complaint("Chen", " ") == `"hosts[1].name": can't be blank`
+}
+
+test "a mistake in keep_apart is refused" {
+  expect complaint(`["Cleo",`, `["Clio",`) == "keep_apart: there's no puppy named Clio"
+  expect complaint(`["Cleo",`, `["Bess",`) == "keep_apart: Bess is listed twice"
+  expect complaint(`["Cleo",`, `[`) == "keep_apart: a group needs two or more names"
+  expect complaint("keep_apart", "keep_appart").contains("keep_appart")
+}
+
+test "impossible dates and numbers are refused" {
+  expect complaint("2027-07-08", "2027-07-04")
+    == `"puppies[0].away[0]": last_night is before first_night`
+  expect complaint("2027-07-08", "2027-09-31").contains("puppies[0].away[0].last_night")
+  expect complaint("2026-10-01", "2027-10-01") == "puppies: Bess is away before being born"
+  expect complaint(`"limit": 1`, `"limit": -1`).contains("hosts[0].limit")
+  expect complaint(`"hours_alone": 2`, `"hours_alone": 25`).contains("hosts[0].hours_alone")
+  expect complaint("cats", "cat").contains("puppies[1].cannot_live_with[0]")
+}
