@@ -1,0 +1,10 @@
+// The calls into legacy/boarding.py. old_module.py answers this port.
+import ./roster { HostId, Roster, Trip }
+
+pub port OldModule {
+  // For each trip, the hosts that pass the suitability check.
+  suitable_hosts(school: Roster, trips: [Trip]) readonly -> List<List<HostId>>
+
+  // For each trip, the host that the old method finds for each night.
+  place_night_by_night(school: Roster, trips: [Trip]) readonly -> List<List<HostId?>>
+}

@@ -1,0 +1,35 @@
+// Builds rosters for tests from small pictures, which have a character for each night.
+import time { Date }
+import ./nights { Dates }
+import ./roster { Host, Puppy, Roster }
+
+pub const first_night = Date { year: 2027, month: 7, day: 1 }
+
+// A puppy's row has an x for each night away, and a host's has its limit for each free night. The
+// other nights are dots.
+pub fn sketch(puppies: [Str], hosts: [Str], keep_apart: [(Int, Int)] = []) -> Roster {
+  Roster {
+    puppies: List.filled_by(puppies.size, id => puppy(id, puppies[id])),
+    hosts: List.filled_by(hosts.size, id => host(id, hosts[id])),
+    keep_apart: keep_apart.map(((a, b)) => ["puppy {a}", "puppy {b}"]),
+  }
+}
+
+fn puppy(id: Int, row: Str) -> Puppy {
+  Puppy { name: "puppy {id}", born: Date { year: 2026, month: 7, day: 1 }, away: marked(row) }
+}
+
+fn host(id: Int, row: Str) -> Host {
+  limit = row.trim_chars(".").first_bytes(1).to_int() else 0
+  Host { name: "host {id}", limit, free: marked(row), hours_alone: 0 }
+}
+
+fn marked(row: Str) -> List<Dates> {
+  var dates = List<Dates>()
+  for offset, mark in row.bytes {
+    night = first_night.plus_days(offset) else panic("a row is short")
+    if mark != '.' { dates.push(Dates { first_night: night, last_night: night }) }
+  }
+
+  dates
+}
