@@ -1,0 +1,126 @@
+// The rules that any plan has to obey, and a check that's proved to enforce exactly those.
+import ./problem { AbsenceId, Problem }
+import ./roster { HostId }
+
+// Where a puppy sleeps on each night of one absence. An uncovered night is none.
+pub type Route = List<HostId?>
+
+pub spec fn obeys_rules(problem: Problem, routes: [Route]) -> Bool {
+  accounts_for_every_night(problem, routes)
+    and uses_suitable_free_homes(problem, routes)
+    and stays_within_limits(problem, routes)
+    and keeps_puppies_apart(problem, routes)
+}
+
+spec fn accounts_for_every_night(problem: Problem, routes: [Route]) -> Bool {
+  routes.size == problem.absences.size and every id, absence in problem.absences {
+    routes[id].size == absence.span.last - absence.span.first + 1
+  }
+}
+
+spec fn uses_suitable_free_homes(problem: Problem, routes: [Route]) -> Bool {
+  every id, absence in problem.absences {
+    every night: Int {
+      if host_on(problem, routes, id, night) is some(host) {
+        absence.suitable_hosts.has(host)
+          and host < problem.homes.size
+          and problem.homes[host].free.any(span => span.first <= night <= span.last)
+      }
+    }
+  }
+}
+
+spec fn stays_within_limits(problem: Problem, routes: [Route]) -> Bool {
+  every host, home in problem.homes {
+    every night: Int { guest_count(problem, routes, host, night) <= home.limit }
+  }
+}
+
+spec fn keeps_puppies_apart(problem: Problem, routes: [Route]) -> Bool {
+  every id, absence in problem.absences {
+    every other_id, other in problem.absences {
+      every night: Int {
+        if absence.apart_from.has(other.puppy)
+            and host_on(problem, routes, id, night) is some(host) {
+          host_on(problem, routes, other_id, night) != host
+        }
+      }
+    }
+  }
+}
+
+spec fn guest_count(problem: Problem, routes: [Route], host: HostId, night: Int) -> Int {
+  range_list(0, routes.size).count(id => host_on(problem, routes, id, night) == host)
+}
+
+spec fn host_on(problem: Problem, routes: [Route], id: Int, night: Int) -> HostId? {
+  absence = try problem.absences.get(id)
+  route = try routes.get(id)
+  try route.get(night - absence.span.first)
+}
+
+pub fn is_valid(problem: Problem, routes: [Route]) -> Bool {
+  claim result == obeys_rules(problem, routes)
+
+  if routes.size != problem.absences.size { return false }
+  for id, absence in problem.absences {
+    if routes[id].size != absence.span.night_count() { return false }
+  }
+
+  for id in 0..routes.size {
+    if not is_valid_route(problem, routes, id) { return false }
+  }
+
+  true
+}
+
+// The rules as they apply to one puppy on one night, which is how the check goes about them.
+spec fn bed_obeys_rules(problem: Problem, routes: [Route], id: AbsenceId, night: Int) -> Bool {
+  host = host_on(problem, routes, id, night) else return true
+  home = problem.homes.get(host) else return false
+  absence = problem.absences[id]
+  absence.suitable_hosts.has(host)
+    and home.free.any(span => span.first <= night <= span.last)
+    and guest_count(problem, routes, host, night) <= home.limit
+    and every other_id, other in problem.absences {
+      if host_on(problem, routes, other_id, night) == host {
+        not absence.apart_from.has(other.puppy)
+      }
+    }
+}
+
+fn is_valid_route(problem: Problem, routes: [Route], id: AbsenceId) -> Bool {
+  proved require accounts_for_every_night(problem, routes) and id < routes.size
+  claim result == every night: Int { bed_obeys_rules(problem, routes, id, night) }
+
+  span = problem.absences[id].span
+  for night in span.first..span.last + 1 {
+    if not is_valid_bed(problem, routes, id, night) { return false }
+  }
+
+  true
+}
+
+fn is_valid_bed(problem: Problem, routes: [Route], id: AbsenceId, night: Int) -> Bool {
+  proved require accounts_for_every_night(problem, routes) and id < routes.size
+  proved require problem.absences[id].span.has(night)
+  claim result == bed_obeys_rules(problem, routes, id, night)
+
+  absence = problem.absences[id]
+  host = routes[id][night - absence.span.first] else return true
+  home = problem.homes.get(host) else return false
+  if not absence.suitable_hosts.has(host) or not home.is_free(night) { return false }
+
+  var guests = 0
+  for other_id, other in problem.absences {
+    invariant guests
+      == range_list(0, other_id).count(each => host_on(problem, routes, each, night) == host)
+
+    if other.span.has(night) and routes[other_id][night - other.span.first] == host {
+      if absence.apart_from.has(other.puppy) { return false }
+      guests += 1
+    }
+  }
+
+  guests <= home.limit
+}
