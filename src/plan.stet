@@ -1,0 +1,55 @@
+// A plan that obeys the rules. Both methods' answers have to become one before they can be printed.
+import ./nights { Span }
+import ./problem { Problem }
+import ./roster { HostId }
+import ./rules { Route }
+import ./score { Score }
+
+pub type Plan { pub readonly problem: read Problem, pub readonly routes: List<Route> }
+  claim rules.obeys_rules(@problem, @routes)
+
+// A run of nights with one host, or with none.
+pub data Stay { host: HostId?, span: Span }
+
+pub fn Plan.checked(problem: Problem, take routes: List<Route>) -> Plan? {
+  claim (result is not none) == rules.obeys_rules(problem, old routes)
+  claim if result is some(plan) { plan.problem == problem and plan.routes == old routes }
+
+  if rules.is_valid(problem, routes) { Plan { problem, routes } } else { none }
+}
+
+pub fn Plan.score(self) -> Score { Score.of_routes(@routes) }
+
+// Splits an absence at its handovers.
+pub fn stays(span: Span, route: Route) -> List<Stay> {
+  require route.size == span.night_count()
+
+  // Each night is in exactly one stay, which has that night's host.
+  claim every night in span.first..=span.last { result.any(stay => stay.span.has(night)) }
+  claim every later in 0..result.size {
+    every earlier in 0..later { result[earlier].span.last < result[later].span.first }
+  }
+
+  claim every stay in result {
+    every night in stay.span.first..=stay.span.last {
+      span.has(night) and stay.host == route[night - span.first]
+    }
+  }
+
+  var found = List<Stay>()
+  for offset, host in route {
+    invariant if found.last() is some(latest) { latest.span.last == span.first + offset - 1 }
+    invariant every done in span.first..span.first + offset {
+      found.any(stay => stay.span.has(done))
+    }
+
+    night = span.first + offset
+    if found.last() is some(latest) and latest.host == host {
+      found[found.size - 1].span.last = night
+    } else {
+      found.push(Stay { host, span: Span { first: night, last: night } })
+    }
+  }
+
+  found
+}
