@@ -34,3 +34,12 @@ pub fn Problem.from_roster(school: Roster) -> Problem {
 }
 
 pub fn Home.is_free(self, night: Int) -> Bool { @free.any(span => span.has(night)) }
+
+pub fn Home.limit_on(self, night: Int) -> Limit {
+  if @is_free(night) { @limit } else { 0 }
+}
+
+// Whether the puppies of two absences have to be kept apart.
+pub fn Problem.must_part(self, a: AbsenceId, b: AbsenceId) -> Bool {
+  @absences[a].apart_from.has(@absences[b].puppy)
+}

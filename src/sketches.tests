@@ -1,4 +1,5 @@
 // Builds rosters for tests from small pictures, which have a character for each night.
+import random
 import time { Date }
 import ./nights { Dates }
 import ./roster { Host, Puppy, Roster }
@@ -32,4 +33,38 @@ fn marked(row: Str) -> List<Dates> {
   }
 
   dates
+}
+
+// A crowded school, whose hosts' dates are full of holes.
+pub fn random_school(seed: u64, puppy_count: Size, host_count: Size, night_count: Size) -> Roster {
+  var rng = random.new(seed)
+  var pairs = List<(Int, Int)>()
+  for a in 0..puppy_count {
+    for b in 0..a {
+      if rng.chance(0.25) { pairs.push((a, b)) }
+    }
+  }
+
+  var school = sketch([], [], pairs)
+  for id in 0..puppy_count {
+    school.puppies.push(puppy(id, random_row(edit rng, "x", night_count)))
+    if rng.chance(0.4) { school.puppies[id].cannot_live_with = [:cats] }
+  }
+
+  for id in 0..host_count {
+    limit = rng.between(1, 3)
+    school.hosts.push(host(id, random_row(edit rng, "{limit}", night_count)))
+    if rng.chance(0.4) { school.hosts[id].lives_with = [:cats] }
+  }
+
+  school
+}
+
+fn random_row(edit rng: random.Rng, mark: Str, night_count: Size) -> Text {
+  var row = ""
+  for _ in 0..night_count {
+    row.add(if rng.chance(0.75) { mark } else { "." })
+  }
+
+  row
 }

@@ -1,0 +1,66 @@
+// A plan that's being worked on. It's kept both by absence and by night, for quick lookups.
+import ./nights { Night }
+import ./path { Vacancy }
+import ./problem { Absence, AbsenceId, Problem }
+import ./roster { HostId, Limit }
+import ./rules { Route }
+
+// One home on one night. The limit is 0 if the home isn't free.
+type Room { limit: Limit, guests: List<AbsenceId> = [] }
+
+pub type Board {
+  pub readonly problem: read Problem,
+  pub readonly routes: List<Route>,
+  rooms: Map<Night, List<Room>>,  // Only for the nights on which some puppy is away.
+}
+
+// Every night starts uncovered.
+pub fn Board.new(problem: Problem) -> Board {
+  var rooms = Map<Night, List<Room>>()
+  for absence in problem.absences {
+    for night in absence.span.first..=absence.span.last {
+      if rooms.has(night) { continue }
+      rooms[night] = problem.homes.map(home => Room { limit: home.limit_on(night) })
+    }
+  }
+
+  Board { problem, routes: problem.absences.map(uncovered_route), rooms }
+}
+
+fn uncovered_route(absence: Absence) -> Route { List.filled(absence.span.night_count(), none) }
+
+// This doesn't ask whether there's room, so that two puppies can swap homes a step at a time.
+pub fn Board.set_bed(edit self, id: AbsenceId, night: Night, bed: HostId?) {
+  offset = night - @problem.absences[id].span.first
+  edit rooms = @rooms.get(night) else panic("every night away has its rooms")
+  if @routes[id][offset] is some(host) { rooms[host].guests.retain(guest => guest != id) }
+  if bed is some(host) { rooms[host].guests.push(id) }
+  @routes[id][offset] = bed
+}
+
+pub fn Board.set_route(edit self, id: AbsenceId, route: Route) {
+  first = @problem.absences[id].span.first
+  for offset, bed in route { @set_bed(id, first + offset, bed) }
+}
+
+// The best route through `hosts` for an absence that has no beds on the board. Ties go to the
+// earlier host.
+pub fn Board.best_route(self, id: AbsenceId, hosts: [HostId]) -> Route {
+  span = @problem.absences[id].span
+  grid = List.filled_by(span.night_count(), offset => {
+    rooms = @rooms_on(span.first + offset)
+    hosts.map(host => @vacancy(id, rooms[host]))
+  })
+
+  path.best_path(grid).map(column => column.map(at => hosts[at]))
+}
+
+fn Board.vacancy(self, id: AbsenceId, room: Room) -> Vacancy {
+  fits =
+    room.guests.size < room.limit and not room.guests.any(guest => @problem.must_part(id, guest))
+  if fits { :open } else { :closed }
+}
+
+fn Board.rooms_on(self, night: Night) -> [Room] {
+  @rooms.get(night) else panic("every night away has its rooms")
+}
