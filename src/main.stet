@@ -4,6 +4,7 @@ import io
 import system
 import ./old_module { OldModule }
 import ./plan { Plan }
+import ./planner
 import ./problem { Problem }
 import ./report
 import ./roster { InvalidRoster, Roster }
@@ -21,7 +22,7 @@ fn plan_and_report(school: Roster) -> Text {
   to_solve = Problem.from_roster(school)
   old_routes = OldModule.place_night_by_night(school, school.trips())
   night_by_night = Plan.checked(to_solve, old_routes) else fail OldPlanBrokeRules {}
-  report.itinerary(school, night_by_night)
+  report.comparison(school, night_by_night, planner.plan_whole_stays(night_by_night))
 }
 
 fn report_error(exit_code: u8, message: Str) -> u8 {

@@ -14,15 +14,49 @@ fn run_on(contents: Str) -> u8 {
   main()
 }
 
-test "stays, handovers and uncovered nights are printed" {
+test "stays, handovers and uncovered nights are printed for both methods" {
   expect run_on(json.encode(sketch(["xxxx"], ["1...", "111."]))) == 0
   expect Stdout.out == """
+    NIGHT BY NIGHT (the old method)
     Puppy    First night  Last night  Nights  Host       Handover
     puppy 0  2027-07-01   2027-07-01       1  host 0
     puppy 0  2027-07-02   2027-07-03       2  host 1     from host 0
     puppy 0  2027-07-04   2027-07-04       1  UNCOVERED  from host 1
 
+    WHOLE STAYS
+    Puppy    First night  Last night  Nights  Host       Handover
+    puppy 0  2027-07-01   2027-07-03       3  host 1
+    puppy 0  2027-07-04   2027-07-04       1  UNCOVERED  from host 1
+
+    TOTALS          Nights away  Stays  Handovers  Uncovered nights
+    Night by night            4      2          2                 1
+    Whole stays               4      1          1                 1
+
     """
+}
+
+test "a roster may have no puppies or no hosts" {
+  expect run_on(json.encode(sketch([], []))) == 0
+  expect Stdout.out.ends_with("Whole stays               0      0          0                 0\n")
+  expect run_on(json.encode(sketch(["xx"], []))) == 0
+  expect Stdout.out.ends_with("Whole stays               2      0          0                 2\n")
+}
+
+test "dates at both ends of the calendar are planned" {
+  contents = `
+    {"puppies": [{"name": "Alfie", "born": "0001-01-01", "away": [
+      {"first_night": "9999-12-30", "last_night": "9999-12-31"},
+      {"first_night": "0001-01-01", "last_night": "0001-01-01"}]}],
+    "hosts": [{"name": "Baker", "limit": 9223372036854775807, "hours_alone": 0, "free": [
+      {"first_night": "0001-01-01", "last_night": "9999-12-31"}]}]}
+    `
+  expect run_on(contents) == 0
+  expect Stdout.out.ends_with("Whole stays               3      2          0                 0\n")
+
+  // Python has no year 0.
+  expect run_on(contents.replace(`"born": "0001`, `"born": "0000`)) == 1
+  expect run_on(contents.replace(`0001-01-01", "last_night": "9`, `0000-01-01", "last_night": "9`))
+    == 1
 }
 
 test "a mistake in the roster is named, and nothing is planned" {

@@ -3,8 +3,36 @@ import unicode
 import ./plan { Plan, Stay }
 import ./roster { Roster }
 
+pub fn comparison(school: Roster, night_by_night: Plan, whole_stays: Plan) -> Text {
+  sections = [
+    "NIGHT BY NIGHT (the old method)\n{itinerary(school, night_by_night)}",
+    "WHOLE STAYS\n{itinerary(school, whole_stays)}",
+    unicode.format_table(
+      [
+        ["TOTALS", "Nights away", "Stays", "Handovers", "Uncovered nights"],
+        totals_row("Night by night", night_by_night),
+        totals_row("Whole stays", whole_stays),
+      ],
+      [:left, :right, :right, :right, :right],
+    ),
+  ]
+
+  sections.join("\n")
+}
+
+fn totals_row(method: Str, chosen: Plan) -> List<Text> {
+  var nights_away = 0, stay_count = 0
+  for id, absence in chosen.problem.absences {
+    nights_away += absence.span.night_count()
+    stay_count += plan.stays(absence.span, chosen.routes[id]).count(stay => stay.host is not none)
+  }
+
+  score = chosen.score()
+  [method, "{nights_away}", "{stay_count}", "{score.handovers}", "{score.uncovered_nights}"]
+}
+
 // A table with a line for each stay and each uncovered stretch.
-pub fn itinerary(school: Roster, chosen: Plan) -> Text {
+fn itinerary(school: Roster, chosen: Plan) -> Text {
   var rows: List<List<Text>> = [
     ["Puppy", "First night", "Last night", "Nights", "Host", "Handover"],
   ]

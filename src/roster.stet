@@ -51,13 +51,27 @@ pub fn Roster.parse(source: [u8]) -> Roster {
   check_distinct("puppies", puppy_names)
   check_distinct("hosts", roster.hosts.map(host => host.name))
   for group in roster.keep_apart { check_group(group, puppy_names) }
+  check_dates(roster)
+  roster
+}
+
+// The year 0 is refused because the old module's dates, which are Python's, don't have it.
+fn check_dates(roster: Roster) {
   for puppy in roster.puppies {
+    if puppy.born.year == 0 {
+      fail InvalidRoster { message: "puppies: {puppy.name} can't be born in the year 0" }
+    }
+
     if puppy.away.any(dates => dates.first_night < puppy.born) {
       fail InvalidRoster { message: "puppies: {puppy.name} is away before being born" }
     }
   }
 
-  roster
+  for host in roster.hosts {
+    if host.free.any(dates => dates.first_night.year == 0) {
+      fail InvalidRoster { message: "hosts: {host.name} can't be free in the year 0" }
+    }
+  }
 }
 
 fn check_distinct(list_name: Str, names: [Name]) {
