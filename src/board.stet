@@ -43,22 +43,50 @@ pub fn Board.set_route(edit self, id: AbsenceId, route: Route) {
   for offset, bed in route { @set_bed(id, first + offset, bed) }
 }
 
-// The best route through `hosts` for an absence that has no beds on the board. Ties go to the
-// earlier host.
-pub fn Board.best_route(self, id: AbsenceId, hosts: [HostId]) -> Route {
+// Takes an absence off the board, and returns the route that it had.
+pub fn Board.lift(edit self, id: AbsenceId) -> Route {
+  route = @routes[id]
+  @set_route(id, uncovered_route(@problem.absences[id]))
+  route
+}
+
+// The best route through `hosts` for an absence that has no beds on the board. It may go through
+// the beds of guests that `can_move`. Ties go to the earlier host.
+pub fn Board.best_route(
+  self,
+  id: AbsenceId,
+  hosts: [HostId],
+  can_move: fn(AbsenceId) -> Bool,
+) -> Route {
   span = @problem.absences[id].span
   grid = List.filled_by(span.night_count(), offset => {
     rooms = @rooms_on(span.first + offset)
-    hosts.map(host => @vacancy(id, rooms[host]))
+    hosts.map(host => @vacancy(id, rooms[host], can_move))
   })
 
   path.best_path(grid).map(column => column.map(at => hosts[at]))
 }
 
-fn Board.vacancy(self, id: AbsenceId, room: Room) -> Vacancy {
-  fits =
-    room.guests.size < room.limit and not room.guests.any(guest => @problem.must_part(id, guest))
-  if fits { :open } else { :closed }
+fn Board.vacancy(self, id: AbsenceId, room: Room, can_move: fn(AbsenceId) -> Bool) -> Vacancy {
+  var staying = 0, has_clash = false
+  for guest in room.guests {
+    if @problem.must_part(id, guest) {
+      if not can_move(guest) { return :closed }
+      has_clash = true
+    } else if not can_move(guest) {
+      staying += 1
+    }
+  }
+
+  if staying >= room.limit { return :closed }
+  if has_clash or room.guests.size >= room.limit { :contested } else { :open }
+}
+
+// The guests of which at least one has to leave before this absence can have the bed.
+pub fn Board.rivals(self, id: AbsenceId, night: Night, host: HostId) -> List<AbsenceId> {
+  room = @rooms_on(night)[host]
+  clashing = room.guests.filter(guest => @problem.must_part(id, guest))
+  if clashing.is_empty() and room.guests.size >= room.limit { room.guests } else { clashing }
 }
 
 fn Board.rooms_on(self, night: Night) -> [Room] {

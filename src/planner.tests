@@ -25,3 +25,27 @@ test "both methods obey the rules, and the new one is never worse" (seed: u64) {
   expect not Score.of_routes(night_by_night(school))
     .is_better_than(Score.of_routes(whole_stays(school)))
 }
+
+test "a puppy gives up the home that another needs for its whole stay" {
+  school = sketch(["xx..", ".xxx"], ["1111", "11.."])
+  expect night_by_night(school) == [[0, 0], [1, 0, 0]]
+  expect whole_stays(school) == [[1, 1], [0, 0, 0]]
+}
+
+test "a puppy that's pushed out can push out a third" {
+  school = sketch(["x..", "xx.", "xxx"], ["111", "11.", "1.."])
+  expect whole_stays(school) == [[2], [1, 1], [0, 0, 0]]
+}
+
+test "a puppy moves out for one that it must be kept apart from" {
+  school = sketch(["xx..", ".xxx"], ["2222", "11.."], keep_apart: [(0, 1)])
+  expect whole_stays(school) == [[1, 1], [0, 0, 0]]
+}
+
+test "two handovers are accepted to cover one more night" {
+  var school = sketch(["xxx", ".x."], ["111", ".1."])
+  school.puppies[1].cannot_live_with = [:cats]
+  school.hosts[1].lives_with = [:cats]
+  expect night_by_night(school) == [[0, 0, 0], [none]]
+  expect whole_stays(school) == [[0, 1, 0], [0]]
+}
