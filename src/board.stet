@@ -17,17 +17,18 @@ pub type Board {
 // Every night starts uncovered.
 pub fn Board.new(problem: Problem) -> Board {
   var rooms = Map<Night, List<Room>>()
-  for absence in problem.absences {
-    for night in absence.span.first..=absence.span.last {
-      if rooms.has(night) { continue }
-      rooms[night] = problem.homes.map(home => Room { limit: home.limit_on(night) })
-    }
+  for night, _ in problem.absences_by_night() {
+    rooms[night] = problem.homes.map(home => Room { limit: home.limit_on(night) })
   }
 
   Board { problem, routes: problem.absences.map(uncovered_route), rooms }
 }
 
 fn uncovered_route(absence: Absence) -> Route { List.filled(absence.span.night_count(), none) }
+
+pub fn Board.bed(self, id: AbsenceId, night: Night) -> HostId? {
+  @routes[id][night - @problem.absences[id].span.first]
+}
 
 // This doesn't ask whether there's room, so that two puppies can swap homes a step at a time.
 pub fn Board.set_bed(edit self, id: AbsenceId, night: Night, bed: HostId?) {

@@ -32,6 +32,8 @@ test "stays, handovers and uncovered nights are printed for both methods" {
     Night by night            4      2          2                 1
     Whole stays               4      1          1                 1
 
+    No plan can cover more nights with these hosts.
+
     """
 }
 
@@ -39,7 +41,12 @@ test "a roster may have no puppies or no hosts" {
   expect run_on(json.encode(sketch([], []))) == 0
   expect Stdout.out.ends_with("Whole stays               0      0          0                 0\n")
   expect run_on(json.encode(sketch(["xx"], []))) == 0
-  expect Stdout.out.ends_with("Whole stays               2      0          0                 2\n")
+  expect Stdout.out.ends_with("""
+    Whole stays               2      0          0                 2
+
+    No plan can cover more nights with these hosts.
+
+    """)
 }
 
 test "dates at both ends of the calendar are planned" {
@@ -57,6 +64,15 @@ test "dates at both ends of the calendar are planned" {
   expect run_on(contents.replace(`"born": "0001`, `"born": "0000`)) == 1
   expect run_on(contents.replace(`0001-01-01", "last_night": "9`, `0000-01-01", "last_night": "9`))
     == 1
+}
+
+test "a large litter that must be kept apart is planned, and any doubt is admitted" {
+  var school = sketch(List.filled(12, "x"[..]), List.filled(11, "2"[..]))
+  school.keep_apart = [school.puppies.map(puppy => puppy.name)]
+  expect run_on(json.encode(school)) == 0
+  expect Stdout.out.contains(
+    "Whole stays              12     11          0                 1\n\nAnother plan might"
+  )
 }
 
 test "a mistake in the roster is named, and nothing is planned" {

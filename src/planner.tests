@@ -1,3 +1,4 @@
+import ./exhaustive
 import ./old_module { OldModule }
 import ./roster { Roster }
 import ./rules { Route }
@@ -11,7 +12,7 @@ fn night_by_night(school: Roster) -> List<Route> {
 fn whole_stays(school: Roster) -> List<Route> {
   to_solve = Problem.from_roster(school)
   baseline = Plan.checked(to_solve, night_by_night(school)) else panic("the old plan breaks a rule")
-  plan_whole_stays(baseline).routes
+  plan_whole_stays(baseline).plan.routes
 }
 
 test "looking ahead saves a handover" {
@@ -48,4 +49,34 @@ test "two handovers are accepted to cover one more night" {
   school.hosts[1].lives_with = [:cats]
   expect night_by_night(school) == [[0, 0, 0], [none]]
   expect whole_stays(school) == [[0, 1, 0], [0]]
+}
+
+test "no plan at all has fewer uncovered nights" (seed: u64) {
+  school = random_school(seed, 5, 3, 6)
+  (fewest_uncovered, _) = exhaustive.best_score(Problem.from_roster(school))
+  expect Score.of_routes(whole_stays(school)).uncovered_nights == fewest_uncovered
+}
+
+test "small schools get within 1% of the fewest handovers possible" {
+  var found = 0, fewest = 0
+  for seed in 0..100 {
+    school = random_school(u64(seed), 4, 4, 9)
+    found += Score.of_routes(whole_stays(school)).handovers
+    fewest += exhaustive.best_score(Problem.from_roster(school)).1
+  }
+
+  expect fewest <= found and found * 100 <= fewest * 101
+}
+
+test "a baseline that beats the first search is matched or bettered" {
+  var times_beaten = 0
+  for seed in 0..10 {
+    to_solve = Problem.from_roster(random_school(u64(seed), 12, 6, 20))
+    first_try = finished(first_draft(to_solve)).plan
+    polished = finished(draft_of(first_try)).plan
+    if polished.score().is_better_than(first_try.score()) { times_beaten += 1 }
+    expect not polished.score().is_better_than(plan_whole_stays(polished).plan.score())
+  }
+
+  expect times_beaten > 0
 }

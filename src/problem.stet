@@ -1,5 +1,5 @@
 // What planning needs to know: the roster as numbers, with the old module's word on suitability.
-import ./nights { Span }
+import ./nights { Night, Span }
 import ./old_module { OldModule }
 import ./roster { HostId, Limit, PuppyId, Roster }
 
@@ -42,4 +42,14 @@ pub fn Home.limit_on(self, night: Int) -> Limit {
 // Whether the puppies of two absences have to be kept apart.
 pub fn Problem.must_part(self, a: AbsenceId, b: AbsenceId) -> Bool {
   @absences[a].apart_from.has(@absences[b].puppy)
+}
+
+// Has only the nights on which some puppy is away.
+pub fn Problem.absences_by_night(self) -> Map<Night, List<AbsenceId>> {
+  var away = Map<Night, List<AbsenceId>>()
+  for id, absence in @absences {
+    for night in absence.span.first..=absence.span.last { away.get_or_insert(night, []).push(id) }
+  }
+
+  away
 }

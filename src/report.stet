@@ -1,23 +1,33 @@
 // Lays out plans for people to read.
 import unicode
 import ./plan { Plan, Stay }
+import ./planner { Outcome }
 import ./roster { Roster }
 
-pub fn comparison(school: Roster, night_by_night: Plan, whole_stays: Plan) -> Text {
-  sections = [
+pub fn comparison(school: Roster, night_by_night: Plan, whole_stays: Outcome) -> Text {
+  var sections: List<Text> = [
     "NIGHT BY NIGHT (the old method)\n{itinerary(school, night_by_night)}",
-    "WHOLE STAYS\n{itinerary(school, whole_stays)}",
+    "WHOLE STAYS\n{itinerary(school, whole_stays.plan)}",
     unicode.format_table(
       [
         ["TOTALS", "Nights away", "Stays", "Handovers", "Uncovered nights"],
         totals_row("Night by night", night_by_night),
-        totals_row("Whole stays", whole_stays),
+        totals_row("Whole stays", whole_stays.plan),
       ],
       [:left, :right, :right, :right, :right],
     ),
   ]
 
+  if whole_stays.plan.score().uncovered_nights > 0 {
+    sections.push(verdict(whole_stays.is_fullest))
+  }
+
   sections.join("\n")
+}
+
+table verdict(is_fullest: Bool) -> Str {
+  true  => "No plan can cover more nights with these hosts.\n"
+  false => "Another plan might cover more nights: there were too many ways to keep puppies apart to try all.\n"
 }
 
 fn totals_row(method: Str, chosen: Plan) -> List<Text> {
