@@ -1,0 +1,107 @@
+#!/usr/bin/env python3
+"""Runs the built program on a year of a large school, and checks the rules on what it prints."""
+import json
+import os
+import random
+import re
+import subprocess
+import time
+from collections import defaultdict
+from datetime import date
+
+NEW_YEAR = date(2027, 1, 1).toordinal()
+COMPANY = ["cats", "dogs", "small_pets", "small_children"]
+
+
+def make_roster(puppy_count, host_count):
+    rng = random.Random(1)
+
+    def dates(longest):
+        # Half of all holidays and offers begin in the summer.
+        first = NEW_YEAR + rng.choice([rng.randrange(365), rng.randrange(180, 240)])
+        last = first + rng.randrange(longest)
+        return {"first_night": str(date.fromordinal(first)), "last_night": str(date.fromordinal(last))}
+
+    puppies = [
+        {
+            "name": f"puppy {number}",
+            "born": str(date.fromordinal(NEW_YEAR - rng.randrange(56, 240))),
+            "away": [dates(16) for _ in range(3)],
+            "cannot_live_with": rng.sample(COMPANY, rng.randrange(2)),
+            "needs_fenced_garden": rng.random() < 0.3,
+        }
+        for number in range(puppy_count)
+    ]
+    hosts = [
+        {
+            "name": f"host {number}",
+            "limit": rng.choice([1, 1, 2, 3]),
+            "free": [dates(21) for _ in range(10)],
+            "hours_alone": rng.randrange(6),
+            "lives_with": rng.sample(COMPANY, rng.randrange(3)),
+            "has_fenced_garden": rng.random() < 0.6,
+        }
+        for number in range(host_count)
+    ]
+    litters = [[puppy["name"] for puppy in puppies[at : at + 6]] for at in range(0, puppy_count, 6)]
+    return {"puppies": puppies, "hosts": hosts, "keep_apart": litters}
+
+
+def nights(first_night, last_night):
+    return range(date.fromisoformat(first_night).toordinal(), date.fromisoformat(last_night).toordinal() + 1)
+
+
+def cells(section, heading_lines):
+    return [re.split(r" {2,}", line) for line in section.splitlines()[heading_lines:]]
+
+
+def check_plan(roster, rows):
+    """Checks one method's table, and returns the totals that it adds up to."""
+    beds, guests = {}, defaultdict(set)
+    for puppy, first, last, count, host, *handover in rows:
+        stay = nights(first, last)
+        assert len(stay) == int(count)
+        previous = beds.get((puppy, stay[0] - 1))
+        assert previous != host and handover == ([f"from {previous}"] if previous else [])
+        for night in stay:
+            assert (puppy, night) not in beds, f"{puppy} is in two places"
+            beds[puppy, night] = host
+            if host != "UNCOVERED":
+                guests[host, night].add(puppy)
+
+    puppies = {puppy["name"]: puppy for puppy in roster["puppies"]}
+    hosts = {host["name"]: host for host in roster["hosts"]}
+    away = {(name, night) for name in puppies for dates in puppies[name]["away"] for night in nights(**dates)}
+    assert beds.keys() == away
+    for (host_name, night), names in guests.items():
+        host = hosts[host_name]
+        assert len(names) <= host["limit"]
+        assert any(night in nights(**dates) for dates in host["free"])
+        assert len(names) == 1 or all(len(names.intersection(group)) <= 1 for group in roster["keep_apart"])
+        for name in names:
+            assert host["hours_alone"] <= 4
+            assert set(puppies[name]["cannot_live_with"]).isdisjoint(host["lives_with"])
+            assert host["has_fenced_garden"] or not puppies[name]["needs_fenced_garden"]
+
+    stays = sum(row[4] != "UNCOVERED" for row in rows)
+    handovers = sum(beds.get((puppy, night - 1), host) != host for (puppy, night), host in beds.items())
+    return len(beds), stays, handovers, list(beds.values()).count("UNCOVERED")
+
+
+def check_school(puppy_count, host_count):
+    roster = make_roster(puppy_count, host_count)
+    with open("roster.json", "w") as file:
+        json.dump(roster, file)
+
+    started = time.monotonic()
+    sections = subprocess.check_output([os.environ["PROGRAM"], "roster.json"], text=True).split("\n\n")
+    print(f"{puppy_count} puppies, {host_count} hosts: {time.monotonic() - started:.1f} s", *sections[2:], sep="\n")
+
+    old, new = (check_plan(roster, cells(section, 2)) for section in sections[:2])
+    assert [tuple(map(int, row[1:])) for row in cells(sections[2], 1)] == [old, new]
+    assert new[2] < old[2] and new[3] <= old[3]
+
+
+if __name__ == "__main__":
+    check_school(300, 60)  # Short of beds all summer.
+    check_school(1200, 600)
