@@ -16,3 +16,13 @@
 4. A puppy only stays with a household that passed the old suitability check, and is free that night.
 5. Fewer handovers are never bought with more uncovered nights. The whole-stay plan never has more
    uncovered nights than the old method's, and only has more handovers if it covers more nights.
+
+## Other rules
+- A puppy's `away` entries that overlap, or have no night at home between them, are one absence.
+- Keeping apart is judged by nights, so one puppy may arrive on the day that the other leaves.
+- Two puppies, or two hosts, can't have names that differ only in case or in spaces at their ends.
+- A `keep_apart` group needs two or more puppies, each spelled just as it is in `puppies`.
+- A roster is refused if it has an unknown field, a puppy that's away before its birth, or the year 0.
+- A host whose limit is 0 gets no puppies.
+- The same roster always gets the same plan, but a small change to it may move many puppies.
+- Absences are printed in order of their first nights, and then in the roster's order.
