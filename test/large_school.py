@@ -55,6 +55,13 @@ def cells(section, heading_lines):
     return [re.split(r" {2,}", line) for line in section.splitlines()[heading_lines:]]
 
 
+def is_young(puppy, night, away):
+    """Whether the puppy was under 26 weeks old when the absence that has this night began."""
+    while (puppy["name"], night - 1) in away:
+        night -= 1
+    return night - date.fromisoformat(puppy["born"]).toordinal() < 26 * 7
+
+
 def check_plan(roster, rows):
     """Checks one method's table, and returns the totals that it adds up to."""
     beds, guests = {}, defaultdict(set)
@@ -73,15 +80,19 @@ def check_plan(roster, rows):
     hosts = {host["name"]: host for host in roster["hosts"]}
     away = {(name, night) for name in puppies for dates in puppies[name]["away"] for night in nights(**dates)}
     assert beds.keys() == away
+    hours_left_alone = {"young": set(), "older": set()}
     for (host_name, night), names in guests.items():
         host = hosts[host_name]
         assert len(names) <= host["limit"]
         assert any(night in nights(**dates) for dates in host["free"])
         assert len(names) == 1 or all(len(names.intersection(group)) <= 1 for group in roster["keep_apart"])
         for name in names:
-            assert host["hours_alone"] <= 4
+            hours_left_alone["young" if is_young(puppies[name], night, away) else "older"].add(host["hours_alone"])
             assert set(puppies[name]["cannot_live_with"]).isdisjoint(host["lives_with"])
             assert host["has_fenced_garden"] or not puppies[name]["needs_fenced_garden"]
+
+    # Each limit has to be reached too, which shows that the school has puppies of both ages.
+    assert (max(hours_left_alone["young"]), max(hours_left_alone["older"])) == (2, 4), hours_left_alone
 
     stays = sum(row[4] != "UNCOVERED" for row in rows)
     handovers = sum(beds.get((puppy, night - 1), host) != host for (puppy, night), host in beds.items())
