@@ -2,7 +2,7 @@
 import unicode
 import ./plan { Plan, Stay }
 import ./planner { Outcome }
-import ./roster { Roster }
+import ./roster { Roster, uncovered_flag }
 
 pub fn comparison(school: Roster, night_by_night: Plan, whole_stays: Outcome) -> Text {
   var sections: List<Text> = [
@@ -65,5 +65,5 @@ fn itinerary(school: Roster, chosen: Plan) -> Text {
 }
 
 fn host_name(school: Roster, stay: Stay) -> Text {
-  if stay.host is some(host) { school.hosts[host].name } else { "UNCOVERED" }
+  if stay.host is some(host) { school.hosts[host].name } else { uncovered_flag }
 }

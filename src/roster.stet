@@ -41,6 +41,9 @@ pub Roster is Json
 // An unbroken run of nights for which a puppy's raiser is away.
 pub data Trip { puppy: PuppyId, dates: Dates }
 
+// What the report has in place of a host's name on a night with no host.
+pub const uncovered_flag = "UNCOVERED"
+
 pub data InvalidRoster { message: Text }
 
 pub fn Roster.parse(source: [u8]) -> Roster {
@@ -49,7 +52,7 @@ pub fn Roster.parse(source: [u8]) -> Roster {
 
   puppy_names = roster.puppies.map(puppy => puppy.name)
   check_distinct("puppies", puppy_names)
-  check_distinct("hosts", roster.hosts.map(host => host.name))
+  check_host_names(roster.hosts.map(host => host.name))
   for group in roster.keep_apart { check_group(group, puppy_names) }
   check_dates(roster)
   roster
@@ -80,6 +83,13 @@ fn check_distinct(list_name: Str, names: [Name]) {
     if not seen.add(unicode.name_key(name)) {
       fail InvalidRoster { message: "{list_name}: {name} is listed twice" }
     }
+  }
+}
+
+fn check_host_names(names: [Name]) {
+  check_distinct("hosts", names)
+  if names.any(name => unicode.name_key(name) == unicode.name_key(uncovered_flag)) {
+    fail InvalidRoster { message: "hosts: {uncovered_flag} is kept for nights with no host" }
   }
 }
 

@@ -41,6 +41,12 @@ test "names that can't be told apart are refused" {
   expect complaint("Chen", " ") == `"hosts[1].name": can't be blank`
 }
 
+test "a host can't be mistaken for an uncovered night" {
+  expect complaint("Chen", each("UNCOVERED", "Uncovered "))
+    == "hosts: UNCOVERED is kept for nights with no host"
+  expect complaint("Chen", "Uncovered Lane") == "accepted"
+}
+
 test "a mistake in keep_apart is refused" {
   expect complaint(`["Cleo",`, `["Clio",`) == "keep_apart: there's no puppy named Clio"
   expect complaint(`["Cleo",`, `["Bess",`) == "keep_apart: Bess is listed twice"
