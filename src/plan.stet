@@ -36,8 +36,17 @@ pub fn stays(span: Span, route: Route) -> List<Stay> {
     }
   }
 
+  // Each stay after the first is a real handover, and they're the ones that the totals count.
+  claim every at in 1..result.size {
+    result[at].host != result[at - 1].host and result[at].span.first == result[at - 1].span.last + 1
+  }
+
+  claim result.size - 1 == Score.of_route(route).handovers
+
   var found = List<Stay>()
   for offset, host in route {
+    invariant found.size
+      == Int(offset > 0) + range_list(1, offset).count(at => route[at] != route[at - 1])
     invariant if found.last() is some(latest) { latest.span.last == span.first + offset - 1 }
     invariant every done in span.first..span.first + offset {
       found.any(stay => stay.span.has(done))
