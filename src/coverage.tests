@@ -1,11 +1,20 @@
 import ./exhaustive
+import ./roster { Roster }
 import ./rules
-import ./sketches { first_night, random_school, sketch }
+import ./sketches { first_night, random_school, sketch, varied_school }
 
 // For a problem that has only one night.
 fn arranged(to_solve: Problem, max_tries: Size = 5000) -> Arrangement {
   start = List.filled_by(to_solve.absences.size, absence => Bed { absence, host: none })
   fullest(to_solve, first_night.day_number(), start, max_tries)
+}
+
+fn expect_fullest(school: Roster) {
+  to_solve = Problem.from_roster(school)
+  found = arranged(to_solve)
+  expect found.is_best
+  expect rules.is_valid(to_solve, found.beds.map(bed => [bed.host]))
+  expect found.beds.count(bed => bed.host is none) == exhaustive.fewest_uncovered(school)
 }
 
 test "one puppy makes way for two that can share" {
@@ -14,11 +23,18 @@ test "one puppy makes way for two that can share" {
 }
 
 test "no arrangement covers more puppies" (seed: u64) {
-  to_solve = Problem.from_roster(random_school(seed, 8, 4, 1))
-  found = arranged(to_solve)
-  expect found.is_best
-  expect rules.is_valid(to_solve, found.beds.map(bed => [bed.host]))
-  expect found.beds.count(bed => bed.host is none) == exhaustive.best_score(to_solve).0
+  expect_fullest(random_school(seed, 8, 4, 1))
+}
+
+test "no arrangement of litters covers more puppies" (seed: u64) {
+  expect_fullest(varied_school(seed, 8, 4, 1))
+}
+
+test "a litter is spread over homes that could each take all of it" {
+  var school = sketch(List.filled(5, "x"[..]), ["5", "5", "5"])
+  school.keep_apart = [school.puppies[..4].map(puppy => puppy.name)]
+  expect exhaustive.fewest_uncovered(school) == 1
+  expect_fullest(school)
 }
 
 test "a search that's cut short says so, and still keeps puppies apart" {

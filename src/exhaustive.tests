@@ -1,20 +1,23 @@
-// A slow model, which finds the best score of all by trying every arrangement of every night.
-import ./problem { Problem }
+// A slow model, which finds the best score of all by trying every arrangement of every night. It
+// reads the roster as README.md describes it, and uses neither the program's code nor the Python.
+import ./nights { Dates }
+import ./roster { Host, Puppy, Roster }
 
-// A place for each absence: a host's number, or one of these.
+// A place for each puppy: a host's number, or one of these.
 type Arrangement = List<Int>
 const at_home = -2
 const uncovered = -1
 
 // Returns the fewest uncovered nights, and then the fewest handovers that go with them.
-pub fn best_score(to_solve: Problem) -> (Int, Int) {
-  first = to_solve.absences.map(absence => absence.span.first).min() else return (0, 0)
-  last = to_solve.absences.map(absence => absence.span.last).max() else return (0, 0)
+pub fn best_score(school: Roster) -> (Int, Int) {
+  away = school.puppies.flat_map(puppy => puppy.away)
+  first = away.map(dates => dates.first_night.day_number()).min() else return (0, 0)
+  last = away.map(dates => dates.last_night.day_number()).max() else return (0, 0)
   var so_far: List<(Arrangement, (Int, Int))> = [
-    (List.filled(to_solve.absences.size, at_home), (0, 0)),
+    (List.filled(school.puppies.size, at_home), (0, 0)),
   ]
   for night in first..=last {
-    so_far = arrangements(to_solve, night).map(tonight => {
+    so_far = arrangements(school, night).map(tonight => {
       scores = so_far.map(((last_night, (gaps, handovers))) => {
         (gaps + tonight.count(place => place == uncovered), handovers + moves(last_night, tonight))
       })
@@ -26,7 +29,22 @@ pub fn best_score(to_solve: Problem) -> (Int, Int) {
   least(so_far.map(entry => entry.1))
 }
 
-fn least(scores: [(Int, Int)]) -> (Int, Int) {
+// The first half of `best_score`, which is much quicker by itself.
+pub fn fewest_uncovered(school: Roster) -> Int {
+  away = school.puppies.flat_map(puppy => puppy.away)
+  first = away.map(dates => dates.first_night.day_number()).min() else return 0
+  last = away.map(dates => dates.last_night.day_number()).max() else return 0
+  var total = 0
+  for night in first..=last {
+    total += least(
+      arrangements(school, night).map(tonight => tonight.count(place => place == uncovered))
+    )
+  }
+
+  total
+}
+
+fn least<T: Ordered + Copy>(scores: [T]) -> T {
   scores.min() else panic("leaving every puppy uncovered is always an arrangement")
 }
 
@@ -39,34 +57,49 @@ fn moves(before: Arrangement, after: Arrangement) -> Int {
   count
 }
 
-fn arrangements(to_solve: Problem, night: Int) -> List<Arrangement> {
+fn arrangements(school: Roster, night: Int) -> List<Arrangement> {
   var found: List<Arrangement> = [[]]
-  for _ in to_solve.absences {
-    found =
-      found.flat_map(start => next_places(to_solve, night, start).map(place => start + [place]))
+  for _ in school.puppies {
+    found = found.flat_map(start => next_places(school, night, start).map(place => start + [place]))
   }
 
   found
 }
 
-// Where the next absence may be, given the places of those before it.
-fn next_places(to_solve: Problem, night: Int, start: Arrangement) -> List<Int> {
-  absence = to_solve.absences[start.size]
-  if not absence.span.first <= night <= absence.span.last { return [at_home] }
+// Where the next puppy may be, given the places of those before it.
+fn next_places(school: Roster, night: Int, start: Arrangement) -> List<Int> {
+  puppy = school.puppies[start.size]
+  if not includes(puppy.away, night) { return [at_home] }
 
   var places: List<Int> = [uncovered]
-  for host in absence.suitable_hosts {
-    home = to_solve.homes[host]
-    var is_allowed = home.free.any(span => span.first <= night <= span.last)
-      and start.count(place => place == host) < home.limit
+  for id, host in school.hosts {
+    var is_allowed = includes(host.free, night)
+      and suits(host, puppy, night)
+      and start.count(place => place == id) < host.limit
     for other, place in start {
-      if place == host and absence.apart_from.has(to_solve.absences[other].puppy) {
-        is_allowed = false
-      }
+      if place == id and are_grouped(school, puppy, school.puppies[other]) { is_allowed = false }
     }
 
-    if is_allowed { places.push(host) }
+    if is_allowed { places.push(id) }
   }
 
   places
+}
+
+fn includes(entries: [Dates], night: Int) -> Bool {
+  entries.any(dates => dates.first_night.day_number() <= night <= dates.last_night.day_number())
+}
+
+fn are_grouped(school: Roster, a: Puppy, b: Puppy) -> Bool {
+  school.keep_apart.any(group => group.has(a.name) and group.has(b.name))
+}
+
+fn suits(host: Host, puppy: Puppy, night: Int) -> Bool {
+  var left_home = night
+  while includes(puppy.away, left_home - 1) { left_home -= 1 }
+
+  weeks_old = (left_home - puppy.born.day_number()) / 7
+  host.hours_alone <= (if weeks_old < 26 { 2 } else { 4 })
+    and not puppy.cannot_live_with.any(company => host.lives_with.has(company))
+    and (host.has_fenced_garden or not puppy.needs_fenced_garden)
 }

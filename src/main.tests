@@ -1,7 +1,8 @@
 // These run main, with the real Python.
 import json
 import system { FakeDisk, FakeEnv, FakeLog, FakeStdout }
-import ./sketches { sketch }
+import ./exhaustive
+import ./sketches { sketch, varied_school }
 
 with Env = FakeEnv.new(),
   Fs, Disk = FakeDisk.new(),
@@ -64,6 +65,16 @@ test "dates at both ends of the calendar are planned" {
   expect run_on(contents.replace(`"born": "0001`, `"born": "0000`)) == 1
   expect run_on(contents.replace(`0001-01-01", "last_night": "9`, `0000-01-01", "last_night": "9`))
     == 1
+}
+
+test "no plan for the roster covers more nights when the report says so" (seed: u64) {
+  school = varied_school(seed, 6, 4, 6)
+  expect run_on(json.encode(school)) == 0
+
+  fewest = exhaustive.fewest_uncovered(school)
+  totals = Stdout.out.lines().first_where(line => line.starts_with("Whole stays")) else ""
+  expect totals.ends_with(" {fewest}")
+  expect Stdout.out.ends_with("No plan can cover more nights with these hosts.\n") == (fewest > 0)
 }
 
 test "a large litter that must be kept apart is planned, and any doubt is admitted" {

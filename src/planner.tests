@@ -53,7 +53,7 @@ test "two handovers are accepted to cover one more night" {
 
 test "no plan at all has fewer uncovered nights" (seed: u64) {
   school = random_school(seed, 5, 3, 6)
-  (fewest_uncovered, _) = exhaustive.best_score(Problem.from_roster(school))
+  (fewest_uncovered, _) = exhaustive.best_score(school)
   expect Score.of_routes(whole_stays(school)).uncovered_nights == fewest_uncovered
 }
 
@@ -62,7 +62,7 @@ test "small schools get within 1% of the fewest handovers possible" {
   for seed in 0..100 {
     school = random_school(u64(seed), 4, 4, 9)
     found += Score.of_routes(whole_stays(school)).handovers
-    fewest += exhaustive.best_score(Problem.from_roster(school)).1
+    fewest += exhaustive.best_score(school).1
   }
 
   expect fewest <= found and found * 100 <= fewest * 101

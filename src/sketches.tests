@@ -2,7 +2,7 @@
 import random
 import time { Date }
 import ./nights { Dates }
-import ./roster { Host, Puppy, Roster }
+import ./roster { Company, Host, Puppy, Roster }
 
 pub const first_night = Date { year: 2027, month: 7, day: 1 }
 
@@ -28,7 +28,7 @@ fn host(id: Int, row: Str) -> Host {
 fn marked(row: Str) -> List<Dates> {
   var dates = List<Dates>()
   for offset, mark in row.bytes {
-    night = first_night.plus_days(offset) else panic("a row is short")
+    night = night_after(offset)
     if mark != '.' { dates.push(Dates { first_night: night, last_night: night }) }
   }
 
@@ -67,4 +67,50 @@ fn random_row(edit rng: random.Rng, mark: Str, night_count: Size) -> Text {
   }
 
   row
+}
+
+// A school that uses all that a roster can say. Its litters share puppies, its dates overlap and
+// are in no order, and some puppies turn 26 weeks old while it runs.
+pub fn varied_school(seed: u64, puppy_count: Size, host_count: Size, night_count: Size) -> Roster {
+  var rng = random.new(seed)
+  var school = sketch([], [])
+  for id in 0..puppy_count {
+    school.puppies.push(Puppy {
+      name: "puppy {id}",
+      born: night_after(rng.between(-3, 1) * night_count + rng.below(night_count) - 26 * 7),
+      away: random_dates(edit rng, night_count),
+      cannot_live_with: Company.all.filter(_ => rng.chance(0.15)),
+      needs_fenced_garden: rng.chance(0.2),
+    })
+  }
+
+  for id in 0..host_count {
+    school.hosts.push(Host {
+      name: "host {id}",
+      limit: if rng.chance(0.1) { 0 } else { rng.between(1, 4) },
+      free: random_dates(edit rng, night_count),
+      hours_alone: if rng.chance(0.5) { 0 } else { rng.between(2, 5) },
+      lives_with: Company.all.filter(_ => rng.chance(0.25)),
+      has_fenced_garden: rng.chance(0.7),
+    })
+  }
+
+  for _ in 0..rng.between(1, 3) {
+    litter = school.puppies.map(each_puppy => each_puppy.name).filter(_ => rng.chance(0.55))
+    if litter.size >= 2 { school.keep_apart.push(litter) }
+  }
+
+  school
+}
+
+fn random_dates(edit rng: random.Rng, night_count: Size) -> List<Dates> {
+  List.filled_by(rng.between(1, 3), _ => {
+    a = rng.below(night_count)
+    b = rng.below(night_count)
+    Dates { first_night: night_after(min(a, b)), last_night: night_after(max(a, b)) }
+  })
+}
+
+fn night_after(offset: Int) -> Date {
+  first_night.plus_days(offset) else panic("a sketch is short")
 }
