@@ -13,11 +13,19 @@ pub Dates is Json
 // The same as numbers, for planning.
 pub data Span { first: Night, last: Night } where first <= last
 
+pub spec fn Dates.has(self, night: Int) -> Bool {
+  @first_night.day_number() <= night <= @last_night.day_number()
+}
+
 pub fn Dates.span(self) -> Span {
+  claim result.first == @first_night.day_number() and result.last == @last_night.day_number()
+
   Span { first: @first_night.day_number(), last: @last_night.day_number() }
 }
 
 pub fn Span.dates(self) -> Dates {
+  claim result.first_night.day_number() == @first and result.last_night.day_number() == @last
+
   Dates { first_night: Date.from_day_number(@first), last_night: Date.from_day_number(@last) }
 }
 

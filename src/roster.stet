@@ -107,14 +107,60 @@ fn check_group(group: [Name], puppy_names: [Name]) {
 // Returns the trips in order of their first nights. A puppy's entries that overlap or touch make
 // one trip, so it never needs two beds on one night.
 pub fn Roster.trips(self) -> List<Trip> {
-  var trips = List<Trip>()
-  for id, puppy in @puppies {
-    for span in nights.merged(puppy.away.map(dates => dates.span())) {
-      trips.push(Trip { puppy: id, dates: span.dates() })
+  // Each puppy's trips have just the nights that it's away.
+  claim every trip in result { trip.puppy < @puppies.size }
+  claim every id, puppy in @puppies {
+    every night: Int {
+      result.any(trip => trip.puppy == id and trip.dates.has(night)) == puppy.is_away(night)
     }
   }
 
+  claim every later in 0..result.size {
+    every earlier in 0..later { are_separate(result[earlier], result[later]) }
+  }
+
+  claim every at in 1..result.size {
+    result[at - 1].dates.first_night.day_number() <= result[at].dates.first_night.day_number()
+  }
+
+  var trips = List<Trip>()
+  for id, puppy in @puppies {
+    invariant every trip in trips { trip.puppy < id }
+    invariant every done in 0..id {
+      every night: Int {
+        trips.any(trip => trip.puppy == done and trip.dates.has(night))
+          == @puppies[done].is_away(night)
+      }
+    }
+
+    invariant every later in 0..trips.size {
+      every earlier in 0..later { are_separate(trips[earlier], trips[later]) }
+    }
+
+    trips.append(puppy.trips(id))
+  }
+
   trips.sorted_by(trip => trip.dates.first_night.day_number())
+}
+
+fn Puppy.trips(self, id: PuppyId) -> List<Trip> {
+  claim every trip in result { trip.puppy == id }
+  claim every night: Int { result.any(trip => trip.dates.has(night)) == @is_away(night) }
+  claim every later in 0..result.size {
+    every earlier in 0..later { are_separate(result[earlier], result[later]) }
+  }
+
+  spans = nights.merged(@away.map(dates => dates.span()))
+  spans.map(span => Trip { puppy: id, dates: span.dates() })
+}
+
+pub spec fn Puppy.is_away(self, night: Int) -> Bool { @away.any(dates => dates.has(night)) }
+
+// Two trips are for different puppies, or have a night at home between them.
+pub spec fn are_separate(a: Trip, b: Trip) -> Bool {
+  a.puppy != b.puppy
+    or a.dates.last_night.day_number() + 1 < b.dates.first_night.day_number()
+    or b.dates.last_night.day_number() + 1 < a.dates.first_night.day_number()
 }
 
 // Returns the puppies that mustn't share a home with this one.
