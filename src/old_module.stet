@@ -4,6 +4,8 @@ import ./roster { HostId, Roster, Trip }
 pub port OldModule {
   // For each trip, the hosts that pass the suitability check.
   suitable_hosts(school: Roster, trips: [Trip]) readonly -> List<List<HostId>>
+    guarded claim result.size == trips.size
+    guarded claim result.all(hosts => hosts.all(host => host < school.hosts.size))
 
   // For each trip, the host that the old method finds for each night.
   place_night_by_night(school: Roster, trips: [Trip]) readonly -> List<List<HostId?>>

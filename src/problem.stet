@@ -15,9 +15,68 @@ pub data Absence {
 }
 
 // There's a home for each of the roster's hosts and an absence for each trip, in the same order.
-pub data Problem { homes: List<Home>, absences: List<Absence> }
+pub type Problem { pub readonly homes: List<Home>, pub readonly absences: List<Absence> }
+  claim every absence in @absences {
+    every host in absence.suitable_hosts { host < @homes.size }
+  }
+
+  // Keeping apart goes both ways, and no puppy is kept from itself.
+  claim every a in @absences {
+    not a.apart_from.has(a.puppy)
+      and every b in @absences { a.apart_from.has(b.puppy) == b.apart_from.has(a.puppy) }
+  }
+
+// The problem says just what the roster does, apart from suitability.
+pub spec fn Problem.describes(self, school: Roster) -> Bool {
+  @has_hosts_of(school) and @has_nights_away_of(school) and @has_groups_of(school)
+}
+
+spec fn Problem.has_hosts_of(self, school: Roster) -> Bool {
+  @homes.size == school.hosts.size and every id, host in school.hosts {
+    @homes[id].limit == host.limit and every night: Int {
+      @homes[id].free.any(span => span.has(night)) == host.free.any(dates => dates.has(night))
+    }
+  }
+}
+
+// No night is lost or added, and two absences of one puppy have a night at home between them.
+spec fn Problem.has_nights_away_of(self, school: Roster) -> Bool {
+  every absence in @absences { absence.puppy < school.puppies.size }
+    and every id, puppy in school.puppies {
+      every night: Int {
+        @absences.any(absence => absence.puppy == id and absence.span.has(night))
+          == puppy.is_away(night)
+      }
+    }
+    and every later, b in @absences {
+      every earlier, a in @absences {
+        if earlier < later and a.puppy == b.puppy { a.span.last + 1 < b.span.first }
+      }
+    }
+}
+
+spec fn Problem.has_groups_of(self, school: Roster) -> Bool {
+  every absence in @absences {
+    absence.puppy < school.puppies.size and every other in 0..school.puppies.size {
+      absence.apart_from.has(other) == school.keeps_apart(absence.puppy, other)
+    }
+  }
+}
 
 pub fn Problem.from_roster(school: Roster) -> Problem {
+  claim result.describes(school)
+
+  // Each absence gets the hosts that the old module passed for that puppy on those dates.
+  claim any OldModule.suitable_hosts(asked, trips) returned passed {
+    asked == school
+      and trips.size == result.absences.size
+      and every id, absence in result.absences {
+        trips[id].puppy == absence.puppy
+          and trips[id].dates.span() == absence.span
+          and absence.suitable_hosts == passed[id]
+      }
+  }
+
   homes =
     school.hosts.map(host => Home { limit: host.limit, free: host.free.map(dates => dates.span()) })
 

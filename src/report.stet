@@ -5,6 +5,9 @@ import ./planner { Outcome }
 import ./roster { Roster, uncovered_flag }
 
 pub fn comparison(school: Roster, night_by_night: Plan, whole_stays: Outcome) -> Text {
+  proved require night_by_night.problem.describes(school)
+  proved require whole_stays.plan.problem.describes(school)
+
   var sections: List<Text> = [
     "NIGHT BY NIGHT (the old method)\n{itinerary(school, night_by_night)}",
     "WHOLE STAYS\n{itinerary(school, whole_stays.plan)}",

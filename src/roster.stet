@@ -119,8 +119,10 @@ pub fn Roster.trips(self) -> List<Trip> {
     every earlier in 0..later { are_separate(result[earlier], result[later]) }
   }
 
-  claim every at in 1..result.size {
-    result[at - 1].dates.first_night.day_number() <= result[at].dates.first_night.day_number()
+  claim every later in 0..result.size {
+    every earlier in 0..later {
+      result[earlier].dates.first_night.day_number() <= result[later].dates.first_night.day_number()
+    }
   }
 
   var trips = List<Trip>()
@@ -163,15 +165,14 @@ pub spec fn are_separate(a: Trip, b: Trip) -> Bool {
     or b.dates.last_night.day_number() + 1 < a.dates.first_night.day_number()
 }
 
+pub spec fn Roster.keeps_apart(self, a: PuppyId, b: PuppyId) -> Bool {
+  a != b and @keep_apart.any(group => group.has(@puppies[a].name) and group.has(@puppies[b].name))
+}
+
 // Returns the puppies that mustn't share a home with this one.
 pub fn Roster.apart_from(self, puppy: PuppyId) -> List<PuppyId> {
   require puppy < @puppies.size
-  claim every other in 0..@puppies.size {
-    result.has(other)
-      == (other != puppy and @keep_apart.any(group => {
-        group.has(@puppies[puppy].name) and group.has(@puppies[other].name)
-      }))
-  }
+  claim every other in 0..@puppies.size { result.has(other) == @keeps_apart(puppy, other) }
 
   groups = @keep_apart.filter(group => group.has(@puppies[puppy].name))
   var others = List<PuppyId>()

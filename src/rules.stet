@@ -1,6 +1,6 @@
 // The rules that any plan has to obey, and a check that's proved to enforce exactly those.
 import ./problem { AbsenceId, Problem }
-import ./roster { HostId }
+import ./roster { HostId, Roster }
 
 // Where a puppy sleeps on each night of one absence. An uncovered night is none.
 pub type Route = List<HostId?>
@@ -123,4 +123,40 @@ fn is_valid_bed(problem: Problem, routes: [Route], id: AbsenceId, night: Int) ->
   }
 
   guests <= home.limit
+}
+
+// What the rules mean for the school, in the roster's own terms.
+pub proof fn rules_hold_for_the_roster(
+  school: Roster,
+  problem: Problem,
+  routes: [Route],
+  night: Int,
+) {
+  require problem.describes(school), obeys_rules(problem, routes)
+
+  // A puppy has one entry in the plan if it's away that night, and none if it's at home.
+  claim every id, puppy in school.puppies {
+    problem.absences.count(absence => absence.puppy == id and absence.span.has(night))
+      == Int(puppy.is_away(night))
+  }
+
+  // A host has no guests unless it's free, and never more than its limit.
+  claim every id, host in school.hosts {
+    guest_count(problem, routes, id, night)
+      <= if host.free.any(dates => dates.has(night)) { host.limit } else { 0 }
+  }
+
+  // Two puppies that share a home are in no group together.
+  claim every a, first in problem.absences {
+    every b, second in problem.absences {
+      if a != b
+          and host_on(problem, routes, a, night) is some(host)
+          and host_on(problem, routes, b, night) == host {
+        not school.keep_apart.any(group => {
+          group.has(school.puppies[first.puppy].name)
+            and group.has(school.puppies[second.puppy].name)
+        })
+      }
+    }
+  }
 }
