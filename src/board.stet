@@ -3,7 +3,7 @@ import ./nights { Night }
 import ./path { Vacancy }
 import ./problem { Absence, AbsenceId, Problem }
 import ./roster { HostId, Limit }
-import ./rules { Route }
+import ./rules { Route, accounts_for_every_night, host_on }
 
 // One home on one night. The limit is 0 if the home isn't free.
 type Room { limit: Limit, guests: List<AbsenceId> = [] }
@@ -13,9 +13,21 @@ pub type Board {
   pub readonly routes: List<Route>,
   rooms: Map<Night, List<Room>>,  // Only for the nights on which some puppy is away.
 }
+  claim accounts_for_every_night(@problem, @routes)
+
+  // The two ways of keeping the plan always agree.
+  claim every night, rooms in @rooms {
+    rooms.size == @problem.homes.size and every host, room in rooms {
+      room.limit == @problem.homes[host].limit_on(night) and every id: AbsenceId {
+        room.guests.has(id) == (host_on(@problem, @routes, id, night) == host)
+      }
+    }
+  }
 
 // Every night starts uncovered.
 pub fn Board.new(problem: Problem) -> Board {
+  claim result.problem == problem and every route in result.routes { is_uncovered(route) }
+
   var rooms = Map<Night, List<Room>>()
   for night, _ in problem.absences_by_night() {
     rooms[night] = problem.homes.map(home => Room { limit: home.limit_on(night) })
@@ -26,12 +38,25 @@ pub fn Board.new(problem: Problem) -> Board {
 
 fn uncovered_route(absence: Absence) -> Route { List.filled(absence.span.night_count(), none) }
 
+pub spec fn is_uncovered(route: Route) -> Bool {
+  every bed in route { bed is none }
+}
+
 pub fn Board.bed(self, id: AbsenceId, night: Night) -> HostId? {
+  claim result == host_on(@problem, @routes, id, night)
+
   @routes[id][night - @problem.absences[id].span.first]
 }
 
 // This doesn't ask whether there's room, so that two puppies can swap homes a step at a time.
 pub fn Board.set_bed(edit self, id: AbsenceId, night: Night, bed: HostId?) {
+  claim @problem == old @problem
+  claim id < @routes.size and @problem.absences[id].span.has(night)
+  claim @routes == (old @routes).with_item_at(
+    id,
+    (old @routes)[id].with_item_at(night - @problem.absences[id].span.first, bed),
+  )
+
   offset = night - @problem.absences[id].span.first
   edit rooms = @rooms.get(night) else panic("every night away has its rooms")
   if @routes[id][offset] is some(host) { rooms[host].guests.retain(guest => guest != id) }
@@ -40,12 +65,24 @@ pub fn Board.set_bed(edit self, id: AbsenceId, night: Night, bed: HostId?) {
 }
 
 pub fn Board.set_route(edit self, id: AbsenceId, route: Route) {
+  require id < @routes.size and route.size == @routes[id].size
+  claim @problem == old @problem and @routes == (old @routes).with_item_at(id, route)
+
   first = @problem.absences[id].span.first
-  for offset, bed in route { @set_bed(id, first + offset, bed) }
+  for offset, bed in route {
+    invariant @problem == old @problem
+    invariant @routes
+      == (old @routes).with_item_at(id, route[..offset] + (old @routes)[id][offset..])
+
+    @set_bed(id, first + offset, bed)
+  }
 }
 
 // Takes an absence off the board, and returns the route that it had.
 pub fn Board.lift(edit self, id: AbsenceId) -> Route {
+  claim id < @routes.size and @problem == old @problem and result == (old @routes)[id]
+  claim @routes == (old @routes).with_item_at(id, @routes[id]) and is_uncovered(@routes[id])
+
   route = @routes[id]
   @set_route(id, uncovered_route(@problem.absences[id]))
   route
@@ -59,6 +96,8 @@ pub fn Board.best_route(
   hosts: [HostId],
   can_move: fn(AbsenceId) -> Bool,
 ) -> Route {
+  claim id < @routes.size and result.size == @routes[id].size
+
   span = @problem.absences[id].span
   grid = List.filled_by(span.night_count(), offset => {
     rooms = @rooms_on(span.first + offset)

@@ -103,11 +103,28 @@ pub fn Problem.must_part(self, a: AbsenceId, b: AbsenceId) -> Bool {
   @absences[a].apart_from.has(@absences[b].puppy)
 }
 
+// Which of the first `count` absences have this night.
+pub spec fn Problem.away_on(self, night: Int, count: Int) -> [Int] {
+  range_list(0, count).filter(id => @absences.get(id) is some(absence) and absence.span.has(night))
+}
+
 // Has only the nights on which some puppy is away.
 pub fn Problem.absences_by_night(self) -> Map<Night, List<AbsenceId>> {
+  claim every night: Night {
+    (result.get(night) else []) == @away_on(night, @absences.size)
+  }
+
   var away = Map<Night, List<AbsenceId>>()
   for id, absence in @absences {
-    for night in absence.span.first..=absence.span.last { away.get_or_insert(night, []).push(id) }
+    invariant every night: Night { (away.get(night) else []) == @away_on(night, id) }
+
+    for night in absence.span.first..absence.span.last + 1 {
+      invariant every other: Night {
+        (away.get(other) else []) == @away_on(other, id + Int(absence.span.first <= other < night))
+      }
+
+      away.get_or_insert(night, []).push(id)
+    }
   }
 
   away

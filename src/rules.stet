@@ -12,7 +12,7 @@ pub spec fn obeys_rules(problem: Problem, routes: [Route]) -> Bool {
     and keeps_puppies_apart(problem, routes)
 }
 
-spec fn accounts_for_every_night(problem: Problem, routes: [Route]) -> Bool {
+pub spec fn accounts_for_every_night(problem: Problem, routes: [Route]) -> Bool {
   routes.size == problem.absences.size and every id, absence in problem.absences {
     routes[id].size == absence.span.last - absence.span.first + 1
   }
@@ -49,11 +49,11 @@ spec fn keeps_puppies_apart(problem: Problem, routes: [Route]) -> Bool {
   }
 }
 
-spec fn guest_count(problem: Problem, routes: [Route], host: HostId, night: Int) -> Int {
+pub spec fn guest_count(problem: Problem, routes: [Route], host: HostId, night: Int) -> Int {
   range_list(0, routes.size).count(id => host_on(problem, routes, id, night) == host)
 }
 
-spec fn host_on(problem: Problem, routes: [Route], id: Int, night: Int) -> HostId? {
+pub spec fn host_on(problem: Problem, routes: [Route], id: Int, night: Int) -> HostId? {
   absence = try problem.absences.get(id)
   route = try routes.get(id)
   try route.get(night - absence.span.first)
