@@ -1,4 +1,5 @@
 // A plan that's being worked on. It's kept both by absence and by night, for quick lookups.
+import ./moves { could_take, is_uncovered }
 import ./nights { Night }
 import ./path { Vacancy }
 import ./problem { Absence, AbsenceId, Problem }
@@ -37,10 +38,6 @@ pub fn Board.new(problem: Problem) -> Board {
 }
 
 fn uncovered_route(absence: Absence) -> Route { List.filled(absence.span.night_count(), none) }
-
-pub spec fn is_uncovered(route: Route) -> Bool {
-  every bed in route { bed is none }
-}
 
 pub fn Board.bed(self, id: AbsenceId, night: Night) -> HostId? {
   claim result == host_on(@problem, @routes, id, night)
@@ -97,6 +94,19 @@ pub fn Board.best_route(
   can_move: fn(AbsenceId) -> Bool,
 ) -> Route {
   claim id < @routes.size and result.size == @routes[id].size
+  claim every offset, bed in result {
+    if bed is some(host) {
+      hosts.has(host)
+        and could_take(
+          @problem,
+          @routes,
+          id,
+          @problem.absences[id].span.first + offset,
+          host,
+          guest => can_move(guest),
+        )
+    }
+  }
 
   span = @problem.absences[id].span
   grid = List.filled_by(span.night_count(), offset => {
@@ -104,10 +114,46 @@ pub fn Board.best_route(
     hosts.map(host => @vacancy(id, rooms[host], can_move))
   })
 
-  path.best_path(grid).map(column => column.map(at => hosts[at]))
+  columns = path.best_path(grid)
+  prove every offset, column in columns {
+    if column is some(at) {
+      could_take(@problem, @routes, id, span.first + offset, hosts[at], guest => can_move(guest))
+    }
+  } by {
+    if column is some(at) and @rooms.get(span.first + offset) is some(rooms) {
+      room_has_a_bed(self, id, span.first + offset, hosts[at], rooms[hosts[at]], can_move)
+    }
+  }
+
+  columns.map(column => column.map(at => hosts[at]))
+}
+
+proof fn room_has_a_bed(
+  board: Board,
+  id: AbsenceId,
+  night: Night,
+  host: HostId,
+  room: Room,
+  can_move: fn(AbsenceId) -> Bool,
+) {
+  require board.rooms.get(night) is some(rooms) and rooms.get(host) == room
+  require room.guests.count(guest => not can_move(guest)) < room.limit
+  require every guest in room.guests { can_move(guest) or not board.problem.are_apart(id, guest) }
+  claim could_take(board.problem, board.routes, id, night, host, guest => can_move(guest))
+
+  moves.list_counts_ids(
+    room.guests,
+    board.routes.size,
+    guest => host_on(board.problem, board.routes, guest, night) == host and not can_move(guest),
+  )
 }
 
 fn Board.vacancy(self, id: AbsenceId, room: Room, can_move: fn(AbsenceId) -> Bool) -> Vacancy {
+  claim if result != :closed {
+    room.guests.count(guest => not can_move(guest)) < room.limit
+      and every guest in room.guests { can_move(guest) or not @problem.are_apart(id, guest) }
+  }
+
   var staying = 0, has_clash = false
   for guest in room.guests {
     if @problem.must_part(id, guest) {

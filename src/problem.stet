@@ -99,7 +99,15 @@ pub fn Home.limit_on(self, night: Int) -> Limit {
 }
 
 // Whether the puppies of two absences have to be kept apart.
+pub spec fn Problem.are_apart(self, a: Int, b: Int) -> Bool {
+  @absences.get(a) is some(first)
+    and @absences.get(b) is some(second)
+    and first.apart_from.has(second.puppy)
+}
+
 pub fn Problem.must_part(self, a: AbsenceId, b: AbsenceId) -> Bool {
+  claim result == @are_apart(a, b)
+
   @absences[a].apart_from.has(@absences[b].puppy)
 }
 

@@ -1,0 +1,90 @@
+// The small changes that a search makes to a plan, and proofs that they keep it valid.
+import ./problem { AbsenceId, Problem }
+import ./roster { HostId }
+import ./rules { Route, accounts_for_every_night, guest_count, host_on, obeys_rules }
+
+pub spec fn is_uncovered(route: Route) -> Bool {
+  every bed in route { bed is none }
+}
+
+// The home would have a bed for this absence if the guests that `can_move` left.
+pub spec fn could_take(
+  problem: Problem,
+  routes: [Route],
+  id: AbsenceId,
+  night: Int,
+  host: HostId,
+  can_move: fn(Int) -> Bool,
+) -> Bool {
+  home = problem.homes.get(host) else return false
+  staying = range_list(0, routes.size)
+    .count(guest => host_on(problem, routes, guest, night) == host and not can_move(guest))
+
+  home.free.any(span => span.has(night))
+    and staying < home.limit
+    and every guest in 0..routes.size {
+      if host_on(problem, routes, guest, night) == host and problem.are_apart(id, guest) {
+        can_move(guest)
+      }
+    }
+}
+
+// The home has a bed for this absence as things are.
+pub spec fn can_take(
+  problem: Problem,
+  routes: [Route],
+  id: AbsenceId,
+  night: Int,
+  host: HostId,
+) -> Bool {
+  home = problem.homes.get(host) else return false
+  home.free.any(span => span.has(night))
+    and guest_count(problem, routes, host, night) < home.limit
+    and every guest in 0..routes.size {
+      if host_on(problem, routes, guest, night) == host { not problem.are_apart(id, guest) }
+    }
+}
+
+// Each of the route's beds is in a suitable home that can take it.
+pub spec fn fits(problem: Problem, routes: [Route], id: AbsenceId, route: Route) -> Bool {
+  absence = problem.absences.get(id) else return false
+  route.size == absence.span.last - absence.span.first + 1 and every offset, bed in route {
+    if bed is some(host) {
+      absence.suitable_hosts.has(host)
+        and can_take(problem, routes, id, absence.span.first + offset, host)
+    }
+  }
+}
+
+// `fewer` has some of the beds that `routes` has, and no others.
+pub spec fn is_part_of(problem: Problem, fewer: [Route], routes: [Route]) -> Bool {
+  fewer.size == routes.size and every id in 0..routes.size {
+    every night: Int {
+      if host_on(problem, fewer, id, night) is some(host) {
+        host_on(problem, routes, id, night) == host
+      }
+    }
+  }
+}
+
+pub proof fn lifting_is_safe(problem: Problem, fewer: [Route], routes: [Route]) {
+  require obeys_rules(problem, routes), accounts_for_every_night(problem, fewer)
+  require is_part_of(problem, fewer, routes)
+  claim obeys_rules(problem, fewer)
+}
+
+pub proof fn placing_is_safe(problem: Problem, routes: [Route], id: AbsenceId, route: Route) {
+  require obeys_rules(problem, routes), fits(problem, routes, id, route)
+  claim obeys_rules(problem, routes.with_item_at(id, route))
+}
+
+// A list that has every id that passes a test has at least that many.
+pub proof fn list_counts_ids(ids: [Size], count: Int, is_wanted: fn(Int) -> Bool) {
+  require every id in 0..count {
+    if is_wanted(id) { ids.has(id) }
+  }
+
+  claim range_list(0, count).count(is_wanted) <= ids.count(id => is_wanted(id))
+
+  pigeonhole(range_list(0, count).filter(is_wanted), id => id, ids.filter(id => is_wanted(id)))
+}
