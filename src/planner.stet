@@ -1,8 +1,11 @@
 // Whole-stay planning. The search only proposes a plan, and Plan.checked decides.
 import ./board { Board }
 import ./coverage { Bed }
+import ./moves
+import ./nights { Night }
+import ./rules { host_on, obeys_rules }
 import ./plan { Plan }
-import ./problem { Problem }
+import ./problem { AbsenceId, Problem }
 import ./replan
 import ./score { handovers, uncovered_nights }
 
@@ -32,23 +35,39 @@ pub fn plan_whole_stays(baseline: Plan) -> Outcome {
 
 // Gives each absence in turn its best path through the beds that are left.
 fn first_draft(problem: Problem) -> Board {
+  claim result.problem == problem and obeys_rules(problem, result.routes)
+
   var draft = Board(problem)
   for id, absence in problem.absences {
-    draft.set_route(id, draft.best_route(id, absence.suitable_hosts, _ => false))
+    invariant draft.problem == problem and obeys_rules(problem, draft.routes)
+
+    route = draft.best_route(id, absence.suitable_hosts, _ => false)
+    proof moves.placing_is_safe(problem, draft.routes, id, route)
+    draft.set_route(id, route)
   }
 
   draft
 }
 
 fn draft_of(start: Plan) -> Board {
+  claim result.problem == start.problem and result.routes == start.routes
+
   var draft = Board(start.problem)
-  for id, route in start.routes { draft.set_route(id, route) }
+  for id, route in start.routes {
+    invariant draft.problem == start.problem and draft.routes[..id] == start.routes[..id]
+
+    draft.set_route(id, route)
+  }
+
   draft
 }
 
 // Nights are covered first. Replanning then removes handovers, and never adds to the uncovered
 // total.
 fn finished(take draft: Board) -> Outcome {
+  proved require obeys_rules(draft.problem, draft.routes)
+  claim result.plan.problem == old draft.problem
+
   is_fullest = fill_gaps(edit draft)
   replan.improve(edit draft)
   checked =
@@ -58,13 +77,44 @@ fn finished(take draft: Board) -> Outcome {
 
 // Returns whether every night is now known to be as full as it can be.
 fn fill_gaps(edit draft: Board) -> Bool {
+  proved require obeys_rules(draft.problem, draft.routes)
+  claim draft.problem == old draft.problem and obeys_rules(draft.problem, draft.routes)
+
   var is_fullest = true
   for night, away in draft.problem.absences_by_night() {
-    start = away.map(absence => Bed { absence, host: draft.bed(absence, night) })
-    found = coverage.fullest(draft.problem, night, start)
-    for bed in found.beds { draft.set_bed(bed.absence, night, bed.host) }
-    if not found.is_best { is_fullest = false }
+    invariant draft.problem == old draft.problem and obeys_rules(draft.problem, draft.routes)
+
+    if not fill_night(edit draft, night, away) { is_fullest = false }
   }
 
   is_fullest
+}
+
+// Returns whether the night is now known to be as full as it can be.
+fn fill_night(edit draft: Board, night: Night, away: [AbsenceId]) -> Bool {
+  proved require obeys_rules(draft.problem, draft.routes)
+  proved require away == draft.problem.away_on(night, draft.routes.size)
+  claim draft.problem == old draft.problem and obeys_rules(draft.problem, draft.routes)
+
+  start = away.map(absence => Bed { absence, host: draft.bed(absence, night) })
+  proof coverage.each_night_obeys_rules(draft.problem, draft.routes, night, start)
+  found = coverage.fullest(draft.problem, night, start)
+  for at, bed in found.beds {
+    invariant draft.problem == old draft.problem
+    invariant coverage.differ_only_on(draft.problem, draft.routes, old draft.routes, night)
+    invariant every done in found.beds[..at] {
+      host_on(draft.problem, draft.routes, done.absence, night) == done.host
+    }
+
+    draft.set_bed(bed.absence, night, bed.host)
+  }
+
+  proof coverage.rearranging_is_safe(
+    draft.problem,
+    old draft.routes,
+    draft.routes,
+    night,
+    found.beds,
+  )
+  found.is_best
 }
