@@ -1,5 +1,5 @@
 // A plan that's being worked on. It's kept both by absence and by night, for quick lookups.
-import ./moves { could_take, is_uncovered }
+import ./moves { are_rivals, could_take, is_uncovered }
 import ./nights { Night }
 import ./path { Vacancy }
 import ./problem { Absence, AbsenceId, Problem }
@@ -62,7 +62,7 @@ pub fn Board.set_bed(edit self, id: AbsenceId, night: Night, bed: HostId?) {
 }
 
 pub fn Board.set_route(edit self, id: AbsenceId, route: Route) {
-  require id < @routes.size and route.size == @routes[id].size
+  proved require id < @routes.size and route.size == @routes[id].size
   claim @problem == old @problem and @routes == (old @routes).with_item_at(id, route)
 
   first = @problem.absences[id].span.first
@@ -170,7 +170,15 @@ fn Board.vacancy(self, id: AbsenceId, room: Room, can_move: fn(AbsenceId) -> Boo
 
 // The guests of which at least one has to leave before this absence can have the bed.
 pub fn Board.rivals(self, id: AbsenceId, night: Night, host: HostId) -> List<AbsenceId> {
+  claim every rival in result { host_on(@problem, @routes, rival, night) == host }
+  claim are_rivals(@problem, @routes, id, night, host, result)
+
   room = @rooms_on(night)[host]
+  proof moves.list_counts_ids(
+    room.guests,
+    @routes.size,
+    guest => host_on(@problem, @routes, guest, night) == host,
+  )
   clashing = room.guests.filter(guest => @problem.must_part(id, guest))
   if clashing.is_empty() and room.guests.size >= room.limit { room.guests } else { clashing }
 }

@@ -45,6 +45,23 @@ pub spec fn can_take(
     }
 }
 
+// The home can't take this absence until one of `rivals` leaves. They're guests that it must part
+// from, or else all the guests, or else the home has room already.
+pub spec fn are_rivals(
+  problem: Problem,
+  routes: [Route],
+  id: AbsenceId,
+  night: Int,
+  host: HostId,
+  rivals: [AbsenceId],
+) -> Bool {
+  (rivals.size > 0 and rivals.all(rival => problem.are_apart(id, rival)))
+    or every guest in 0..routes.size {
+      if host_on(problem, routes, guest, night) == host { rivals.has(guest) }
+    }
+    or can_take(problem, routes, id, night, host)
+}
+
 // Each of the route's beds is in a suitable home that can take it.
 pub spec fn fits(problem: Problem, routes: [Route], id: AbsenceId, route: Route) -> Bool {
   absence = problem.absences.get(id) else return false

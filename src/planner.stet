@@ -1,4 +1,4 @@
-// Whole-stay planning. The search only proposes a plan, and Plan.checked decides.
+// Whole-stay planning. Every step of the search is proved to leave a valid plan.
 import ./board { Board }
 import ./coverage { Bed }
 import ./moves
@@ -70,6 +70,9 @@ fn finished(take draft: Board) -> Outcome {
 
   is_fullest = fill_gaps(edit draft)
   replan.improve(edit draft)
+
+  // The check stays as a second line of defense, but it can't fail.
+  prove obeys_rules(draft.problem, draft.routes)
   checked =
     Plan.checked(draft.problem, draft.routes) else panic("the search only makes valid plans")
   Outcome { plan: checked, is_fullest }

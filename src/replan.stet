@@ -1,8 +1,9 @@
 // Improves a plan by replanning the puppies that compete for a home.
 import random { Rng }
 import ./board { Board }
-import ./problem { AbsenceId }
-import ./rules { Route }
+import ./problem { AbsenceId, Problem }
+import ./moves { can_take, could_take, fits, is_part_of, is_uncovered }
+import ./rules { Route, accounts_for_every_night, obeys_rules }
 import ./score { Score }
 
 // These trade time for fewer handovers.
@@ -16,6 +17,9 @@ const seed = 1
 type Lifted { id: AbsenceId, old_route: Route }
 
 pub fn improve(edit draft: Board) {
+  proved require obeys_rules(draft.problem, draft.routes)
+  claim draft.problem == old draft.problem and obeys_rules(draft.problem, draft.routes)
+
   // What each absence would get if it had the homes to itself.
   ideals = List.filled_by(draft.routes.size, id => {
     Score.of_route(draft.best_route(id, draft.problem.absences[id].suitable_hosts, _ => true))
@@ -23,7 +27,11 @@ pub fn improve(edit draft: Board) {
 
   var rng = random.new(seed)
   for _ in 0..rounds {
+    invariant draft.problem == old draft.problem and obeys_rules(draft.problem, draft.routes)
+
     for id, ideal in ideals {
+      invariant draft.problem == old draft.problem and obeys_rules(draft.problem, draft.routes)
+
       if ideal.is_better_than(Score.of_route(draft.routes[id])) {
         try_chain(edit draft, id, edit rng)
       }
@@ -37,6 +45,9 @@ pub fn improve(edit draft: Board) {
 // first few of them may push too, and the rest take what's left. All of it is undone if the plan
 // got worse. A tie is kept, since it may open the way for a later chain.
 fn try_chain(edit draft: Board, first: AbsenceId, edit rng: Rng) {
+  proved require obeys_rules(draft.problem, draft.routes)
+  claim draft.problem == old draft.problem and obeys_rules(draft.problem, draft.routes)
+
   pushes = rng.between(1, max_pushes)
 
   // Each chain spares about a quarter of the guests, and `first` overlooks a fifth of its hosts.
@@ -45,7 +56,12 @@ fn try_chain(edit draft: Board, first: AbsenceId, edit rng: Rng) {
 
   var chain = List<Lifted>(), placed = 0
   chain.push(Lifted { id: first, old_route: draft.lift(first) })
+  proof moves.lifting_is_safe(draft.problem, draft.routes, old draft.routes)
   while placed < chain.size {
+    invariant draft.problem == old draft.problem and obeys_rules(draft.problem, draft.routes)
+    invariant 0 <= placed <= chain.size and can_undo(chain, draft.routes, old draft.routes)
+    invariant are_waiting(chain, placed, draft.routes)
+
     id = chain[placed].id
     var hosts = copy draft.problem.absences[id].suitable_hosts
     rng.shuffle(edit hosts)
@@ -56,15 +72,80 @@ fn try_chain(edit draft: Board, first: AbsenceId, edit rng: Rng) {
       placed < pushes and not is_spared and not is_in(chain, guest)
     })
 
-    make_room(edit draft, id, route, edit chain, edit rng)
+    prove fits_around(chain, draft.problem, draft.routes, id, route)
+    make_room(
+      edit draft,
+      id,
+      route,
+      edit chain,
+      edit rng,
+      proof_only(old draft.routes),
+      proof_only(placed),
+    )
+    proof moves.placing_is_safe(draft.problem, draft.routes, id, route)
     draft.set_route(id, route)
     placed += 1
   }
 
   before = Score.of_routes(chain.map(lifted => lifted.old_route))
   after = Score.of_routes(chain.map(lifted => draft.routes[lifted.id]))
-  if before.is_better_than(after) {
-    for lifted in chain { draft.set_route(lifted.id, lifted.old_route) }
+  if before.is_better_than(after) { undo(edit draft, chain, proof_only(old draft.routes)) }
+}
+
+fn undo(edit draft: Board, chain: [Lifted], start: ProofOnly<List<Route>>) {
+  proved require can_undo(chain, draft.routes, start)
+    and accounts_for_every_night(draft.problem, start)
+  claim draft.problem == old draft.problem and draft.routes == start
+
+  for at, lifted in chain {
+    invariant draft.problem == old draft.problem
+    invariant every id, route in draft.routes {
+      route == start[id] or any later in at..chain.size { chain[later].id == id }
+    }
+
+    draft.set_route(lifted.id, lifted.old_route)
+  }
+}
+
+// The chain has each absence that has changed since `start`, once, with the route that it had.
+spec fn can_undo(chain: [Lifted], routes: [Route], start: [Route]) -> Bool {
+  routes.size == start.size
+    and every at, lifted in chain {
+      lifted.id < start.size
+        and lifted.old_route == start[lifted.id]
+        and every earlier in 0..at { chain[earlier].id != lifted.id }
+    }
+    and every id, route in routes { route == start[id] or chain.any(lifted => lifted.id == id) }
+}
+
+// The absences that haven't been placed yet have no beds.
+spec fn are_waiting(chain: [Lifted], placed: Int, routes: [Route]) -> Bool {
+  every at, lifted in chain {
+    at < placed or (lifted.id < routes.size and is_uncovered(routes[lifted.id]))
+  }
+}
+
+// The route would fit if every guest that isn't in the chain left.
+spec fn fits_around(
+  chain: [Lifted],
+  problem: Problem,
+  routes: [Route],
+  id: AbsenceId,
+  route: Route,
+) -> Bool {
+  absence = problem.absences.get(id) else return false
+  route.size == absence.span.last - absence.span.first + 1 and every offset, bed in route {
+    if bed is some(host) {
+      absence.suitable_hosts.has(host)
+        and could_take(
+          problem,
+          routes,
+          id,
+          absence.span.first + offset,
+          host,
+          guest => not chain.any(lifted => lifted.id == guest),
+        )
+    }
   }
 }
 
@@ -76,14 +157,57 @@ fn make_room(
   route: Route,
   edit chain: List<Lifted>,
   edit rng: Rng,
+  start: ProofOnly<List<Route>>,
+  placed: ProofOnly<Int>,
 ) {
+  proved require obeys_rules(draft.problem, draft.routes)
+  proved require can_undo(chain, draft.routes, start) and are_waiting(chain, placed, draft.routes)
+  proved require fits_around(chain, draft.problem, draft.routes, id, route)
+  claim draft.problem == old draft.problem and obeys_rules(draft.problem, draft.routes)
+  claim can_undo(chain, draft.routes, start) and are_waiting(chain, placed, draft.routes)
+  claim (old chain).is_prefix_of(chain) and fits(draft.problem, draft.routes, id, route)
+
   for offset, bed in route {
+    invariant draft.problem == old draft.problem and obeys_rules(draft.problem, draft.routes)
+    invariant can_undo(chain, draft.routes, start) and are_waiting(chain, placed, draft.routes)
+    invariant (old chain).is_prefix_of(chain)
+      and fits_around(chain, draft.problem, draft.routes, id, route)
+    invariant every done in 0..offset {
+      if route[done] is some(host) {
+        can_take(
+          draft.problem,
+          draft.routes,
+          id,
+          draft.problem.absences[id].span.first + done,
+          host,
+        )
+      }
+    }
+
     host = bed else continue
     night = draft.problem.absences[id].span.first + offset
     loop {
+      invariant draft.problem == old draft.problem and obeys_rules(draft.problem, draft.routes)
+      invariant can_undo(chain, draft.routes, start) and are_waiting(chain, placed, draft.routes)
+      invariant (old chain).is_prefix_of(chain)
+        and fits_around(chain, draft.problem, draft.routes, id, route)
+      invariant every done in 0..offset {
+        if route[done] is some(earlier) {
+          can_take(
+            draft.problem,
+            draft.routes,
+            id,
+            draft.problem.absences[id].span.first + done,
+            earlier,
+          )
+        }
+      }
+
       rivals = draft.rivals(id, night, host).filter(guest => not is_in(chain, guest))
       rival = rng.choice(rivals) else break
+      spec before = draft.routes
       chain.push(Lifted { id: rival, old_route: draft.lift(rival) })
+      proof moves.lifting_is_safe(draft.problem, draft.routes, before)
     }
   }
 }
@@ -92,15 +216,33 @@ fn is_in(chain: [Lifted], id: AbsenceId) -> Bool { chain.any(lifted => lifted.id
 
 // Replans one absence at a time, until none can do better in the beds that are spare.
 fn settle(edit draft: Board) {
+  proved require obeys_rules(draft.problem, draft.routes)
+  claim draft.problem == old draft.problem and obeys_rules(draft.problem, draft.routes)
+
   var has_improved = true
   while has_improved {
+    invariant draft.problem == old draft.problem and obeys_rules(draft.problem, draft.routes)
+
     has_improved = false
     for id in 0..draft.routes.size {
-      old_route = draft.lift(id)
-      route = draft.best_route(id, draft.problem.absences[id].suitable_hosts, _ => false)
-      is_better = Score.of_route(route).is_better_than(Score.of_route(old_route))
-      draft.set_route(id, if is_better { route } else { old_route })
-      if is_better { has_improved = true }
+      invariant draft.problem == old draft.problem and obeys_rules(draft.problem, draft.routes)
+
+      if replan_alone(edit draft, id) { has_improved = true }
     }
   }
+}
+
+// Returns whether the absence got a better route.
+fn replan_alone(edit draft: Board, id: AbsenceId) -> Bool {
+  proved require obeys_rules(draft.problem, draft.routes)
+  claim draft.problem == old draft.problem and obeys_rules(draft.problem, draft.routes)
+
+  old_route = draft.lift(id)
+  proof moves.lifting_is_safe(draft.problem, draft.routes, old draft.routes)
+  route = draft.best_route(id, draft.problem.absences[id].suitable_hosts, _ => false)
+  proof moves.placing_is_safe(draft.problem, draft.routes, id, route)
+  is_better = Score.of_route(route).is_better_than(Score.of_route(old_route))
+  draft.set_route(id, if is_better { route } else { old_route })
+  prove is_better or draft.routes == old draft.routes
+  is_better
 }
