@@ -4,7 +4,7 @@ import ./board { Board }
 import ./problem { AbsenceId, Problem }
 import ./moves { can_take, could_take, fits, is_part_of, is_uncovered }
 import ./rules { Route, accounts_for_every_night, obeys_rules }
-import ./score { Score }
+import ./score { Score, handovers, is_no_worse, uncovered_nights }
 
 // These trade time for fewer handovers.
 const rounds = 200
@@ -19,6 +19,7 @@ type Lifted { id: AbsenceId, old_route: Route }
 pub fn improve(edit draft: Board) {
   proved require obeys_rules(draft.problem, draft.routes)
   claim draft.problem == old draft.problem and obeys_rules(draft.problem, draft.routes)
+  claim is_no_worse(draft.routes, old draft.routes)
 
   // What each absence would get if it had the homes to itself.
   ideals = List.filled_by(draft.routes.size, id => {
@@ -28,9 +29,11 @@ pub fn improve(edit draft: Board) {
   var rng = random.new(seed)
   for _ in 0..rounds {
     invariant draft.problem == old draft.problem and obeys_rules(draft.problem, draft.routes)
+    invariant is_no_worse(draft.routes, old draft.routes)
 
     for id, ideal in ideals {
       invariant draft.problem == old draft.problem and obeys_rules(draft.problem, draft.routes)
+      invariant is_no_worse(draft.routes, old draft.routes)
 
       if ideal.is_better_than(Score.of_route(draft.routes[id])) {
         try_chain(edit draft, id, edit rng)
@@ -47,6 +50,7 @@ pub fn improve(edit draft: Board) {
 fn try_chain(edit draft: Board, first: AbsenceId, edit rng: Rng) {
   proved require obeys_rules(draft.problem, draft.routes)
   claim draft.problem == old draft.problem and obeys_rules(draft.problem, draft.routes)
+  claim is_no_worse(draft.routes, old draft.routes)
 
   pushes = rng.between(1, max_pushes)
 
@@ -89,6 +93,7 @@ fn try_chain(edit draft: Board, first: AbsenceId, edit rng: Rng) {
 
   before = Score.of_routes(chain.map(lifted => lifted.old_route))
   after = Score.of_routes(chain.map(lifted => draft.routes[lifted.id]))
+  proof only_the_chain_counts(chain, draft.routes, old draft.routes)
   if before.is_better_than(after) { undo(edit draft, chain, proof_only(old draft.routes)) }
 }
 
@@ -218,14 +223,17 @@ fn is_in(chain: [Lifted], id: AbsenceId) -> Bool { chain.any(lifted => lifted.id
 fn settle(edit draft: Board) {
   proved require obeys_rules(draft.problem, draft.routes)
   claim draft.problem == old draft.problem and obeys_rules(draft.problem, draft.routes)
+  claim is_no_worse(draft.routes, old draft.routes)
 
   var has_improved = true
   while has_improved {
     invariant draft.problem == old draft.problem and obeys_rules(draft.problem, draft.routes)
+    invariant is_no_worse(draft.routes, old draft.routes)
 
     has_improved = false
     for id in 0..draft.routes.size {
       invariant draft.problem == old draft.problem and obeys_rules(draft.problem, draft.routes)
+      invariant is_no_worse(draft.routes, old draft.routes)
 
       if replan_alone(edit draft, id) { has_improved = true }
     }
@@ -236,6 +244,7 @@ fn settle(edit draft: Board) {
 fn replan_alone(edit draft: Board, id: AbsenceId) -> Bool {
   proved require obeys_rules(draft.problem, draft.routes)
   claim draft.problem == old draft.problem and obeys_rules(draft.problem, draft.routes)
+  claim is_no_worse(draft.routes, old draft.routes)
 
   old_route = draft.lift(id)
   proof moves.lifting_is_safe(draft.problem, draft.routes, old draft.routes)
@@ -245,4 +254,27 @@ fn replan_alone(edit draft: Board, id: AbsenceId) -> Bool {
   draft.set_route(id, if is_better { route } else { old_route })
   prove is_better or draft.routes == old draft.routes
   is_better
+}
+
+// The whole plan's score changes by just as much as the chain's.
+proof fn only_the_chain_counts(chain: [Lifted], routes: [Route], start: [Route]) {
+  require can_undo(chain, routes, start)
+  claim uncovered_nights(routes) - uncovered_nights(start)
+    == uncovered_nights(chain.map(lifted => routes[lifted.id]))
+      - uncovered_nights(chain.map(lifted => lifted.old_route))
+  claim handovers(routes) - handovers(start)
+    == handovers(chain.map(lifted => routes[lifted.id]))
+      - handovers(chain.map(lifted => lifted.old_route))
+
+  if chain.last() is some(last) {
+    rest = chain[..chain.size - 1]
+    undone = routes.with_item_at(last.id, last.old_route)
+    only_the_chain_counts(rest, undone, start)
+    prove chain.map(lifted => routes[lifted.id])
+      == rest.map(lifted => undone[lifted.id]) + [routes[last.id]]
+    prove chain.map(lifted => lifted.old_route)
+      == rest.map(lifted => lifted.old_route) + [last.old_route]
+  } else {
+    prove routes == start
+  }
 }

@@ -42,3 +42,9 @@ pub spec fn uncovered_nights(routes: [Route]) -> Int {
 pub spec fn handovers(routes: [Route]) -> Int {
   routes.sum(route => range_list(1, route.size).count(at => route[at] != route[at - 1]))
 }
+
+// `a` covers more nights than `b`, or as many with no more handovers.
+pub spec fn is_no_worse(a: [Route], b: [Route]) -> Bool {
+  uncovered_nights(a) < uncovered_nights(b)
+    or (uncovered_nights(a) == uncovered_nights(b) and handovers(a) <= handovers(b))
+}
