@@ -3,54 +3,19 @@
 // Without the puppies that must be kept apart, this is a maximum matching. With them it's NP-hard,
 // so it's solved by branch and bound: match everyone, and if two who must part share a home, then
 // either the first is banned from it, or all who must part from the first are.
+import ./one_night {
+  Bed, are_for_same_puppies, are_within_limits, guest_count, have_no_clash, limits_on,
+  obeys_rules_on, suits,
+}
 import ./nights { Night }
 import ./problem { AbsenceId, Problem }
 import ./roster { HostId, Limit }
-import ./rules { Route, accounts_for_every_night, host_on, obeys_rules }
-
-pub data Bed { absence: AbsenceId, host: HostId? }
 
 // If `is_best`, no arrangement covers more puppies. Otherwise the search ran out of tries.
 pub data Arrangement { beds: List<Bed>, is_best: Bool }
 
 // A step of the search. Its beds are within the limits, but may put together two who must part.
 type Branch { beds: List<Bed>, bans: List<(AbsenceId, HostId)> = [] }
-
-// The rules of a plan, for one night.
-pub spec fn obeys_rules_on(problem: Problem, night: Int, beds: [Bed]) -> Bool {
-  are_within_limits(problem, limits_on(problem, night), beds) and have_no_clash(problem, beds)
-}
-
-spec fn limits_on(problem: Problem, night: Int) -> [Int] {
-  problem.homes.map(home => if home.free.any(span => span.has(night)) { home.limit } else { 0 })
-}
-
-spec fn are_within_limits(problem: Problem, limits: [Int], beds: [Bed]) -> Bool {
-  every bed in beds {
-    if bed.host is some(host) { suits(problem, bed.absence, host) }
-  } and every host, limit in limits { guest_count(beds, host) <= limit }
-}
-
-spec fn suits(problem: Problem, absence: AbsenceId, host: Int) -> Bool {
-  problem.absences.get(absence) is some(found)
-    and any suitable in found.suitable_hosts { suitable == host }
-}
-
-spec fn guest_count(beds: [Bed], host: Int) -> Int {
-  beds.count(bed => bed.host is some(taken) and taken == host)
-}
-
-spec fn have_no_clash(problem: Problem, beds: [Bed]) -> Bool {
-  every a in beds {
-    every b in beds {
-      if a.host is not none and a.host == b.host { not problem.are_apart(a.absence, b.absence) }
-    }
-  }
-}
-
-pub spec fn are_for_same_puppies(a: [Bed], b: [Bed]) -> Bool {
-  a.size == b.size and every at in 0..a.size { a[at].absence == b[at].absence }
-}
 
 // `start` has a Bed for every puppy that's away. It's returned as it is unless more puppies can be
 // covered.
@@ -196,61 +161,5 @@ fn Branch.move_into(edit self, spare: HostId, wanted_by: [Size?]) {
 
     at = wanted_by[host] else panic("the search came through this host")
     vacant = replace(edit @beds[at].host, host)
-  }
-}
-
-// The beds are the plan's for that night, with one for each puppy that's away.
-pub spec fn are_night_of(problem: Problem, routes: [Route], night: Int, beds: [Bed]) -> Bool {
-  away = problem.away_on(night, problem.absences.size)
-  beds.size == away.size and every at, bed in beds {
-    bed.absence == away[at] and bed.host == host_on(problem, routes, bed.absence, night)
-  }
-}
-
-pub spec fn differ_only_on(problem: Problem, a: [Route], b: [Route], night: Int) -> Bool {
-  every id in 0..problem.absences.size {
-    every other: Int {
-      other == night or host_on(problem, a, id, other) == host_on(problem, b, id, other)
-    }
-  }
-}
-
-pub proof fn each_night_obeys_rules(problem: Problem, routes: [Route], night: Night, beds: [Bed]) {
-  require obeys_rules(problem, routes), are_night_of(problem, routes, night, beds)
-  claim obeys_rules_on(problem, night, beds)
-
-  guests_are_the_same(problem, routes, night, beds)
-}
-
-pub proof fn rearranging_is_safe(
-  problem: Problem,
-  before: [Route],
-  after: [Route],
-  night: Night,
-  beds: [Bed],
-) {
-  require obeys_rules(problem, before), accounts_for_every_night(problem, after)
-  require differ_only_on(problem, after, before, night)
-  require are_night_of(problem, after, night, beds), obeys_rules_on(problem, night, beds)
-  claim obeys_rules(problem, after)
-
-  guests_are_the_same(problem, after, night, beds)
-}
-
-proof fn guests_are_the_same(problem: Problem, routes: [Route], night: Night, beds: [Bed]) {
-  require accounts_for_every_night(problem, routes), are_night_of(problem, routes, night, beds)
-  claim every host: HostId {
-    guest_count(beds, host) == rules.guest_count(problem, routes, host, night)
-  } by {
-    away = problem.away_on(night, routes.size)
-    prove beds.map(bed => bed.host) == away.map(id => host_on(problem, routes, id, night))
-    prove guest_count(beds, host) == beds.map(bed => bed.host).count(place => place == host)
-    prove guest_count(beds, host) == away.count(id => host_on(problem, routes, id, night) == host)
-  }
-
-  claim every id in 0..routes.size {
-    if host_on(problem, routes, id, night) is some(host) {
-      any bed in beds { bed.absence == id and bed.host == host }
-    }
   }
 }

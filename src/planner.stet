@@ -1,12 +1,13 @@
 // Whole-stay planning. Every step of the search is proved to leave a valid plan.
 import ./board { Board }
-import ./coverage { Bed }
+import ./coverage
 import ./moves
 import ./nights { Night }
-import ./rules { host_on, obeys_rules }
+import ./one_night { Bed }
 import ./plan { Plan }
 import ./problem { AbsenceId, Problem }
 import ./replan
+import ./rules { host_on, obeys_rules }
 import ./score { handovers, uncovered_nights }
 
 // `is_fullest` means that the search showed that no plan covers more nights.
@@ -100,11 +101,11 @@ fn fill_night(edit draft: Board, night: Night, away: [AbsenceId]) -> Bool {
   claim draft.problem == old draft.problem and obeys_rules(draft.problem, draft.routes)
 
   start = away.map(absence => Bed { absence, host: draft.bed(absence, night) })
-  proof coverage.each_night_obeys_rules(draft.problem, draft.routes, night, start)
+  proof one_night.each_night_obeys_rules(draft.problem, draft.routes, night, start)
   found = coverage.fullest(draft.problem, night, start)
   for at, bed in found.beds {
     invariant draft.problem == old draft.problem
-    invariant coverage.differ_only_on(draft.problem, draft.routes, old draft.routes, night)
+    invariant one_night.differ_only_on(draft.problem, draft.routes, old draft.routes, night)
     invariant every done in found.beds[..at] {
       host_on(draft.problem, draft.routes, done.absence, night) == done.host
     }
@@ -112,7 +113,7 @@ fn fill_night(edit draft: Board, night: Night, away: [AbsenceId]) -> Bool {
     draft.set_bed(bed.absence, night, bed.host)
   }
 
-  proof coverage.rearranging_is_safe(
+  proof one_night.rearranging_is_safe(
     draft.problem,
     old draft.routes,
     draft.routes,

@@ -1,0 +1,99 @@
+// One night of a plan. The rules tie no night to another, so each can be rearranged by itself.
+import ./nights { Night }
+import ./problem { AbsenceId, Problem }
+import ./roster { HostId }
+import ./rules { Route, accounts_for_every_night, host_on, obeys_rules }
+
+pub data Bed { absence: AbsenceId, host: HostId? }
+
+// The rules of a plan, for one night.
+pub spec fn obeys_rules_on(problem: Problem, night: Int, beds: [Bed]) -> Bool {
+  are_within_limits(problem, limits_on(problem, night), beds) and have_no_clash(problem, beds)
+}
+
+pub spec fn limits_on(problem: Problem, night: Int) -> [Int] {
+  problem.homes.map(home => if home.free.any(span => span.has(night)) { home.limit } else { 0 })
+}
+
+pub spec fn are_within_limits(problem: Problem, limits: [Int], beds: [Bed]) -> Bool {
+  every bed in beds {
+    if bed.host is some(host) { suits(problem, bed.absence, host) }
+  } and every host, limit in limits { guest_count(beds, host) <= limit }
+}
+
+pub spec fn suits(problem: Problem, absence: AbsenceId, host: Int) -> Bool {
+  problem.absences.get(absence) is some(found)
+    and any suitable in found.suitable_hosts { suitable == host }
+}
+
+pub spec fn guest_count(beds: [Bed], host: Int) -> Int {
+  beds.count(bed => bed.host is some(taken) and taken == host)
+}
+
+pub spec fn have_no_clash(problem: Problem, beds: [Bed]) -> Bool {
+  every a in beds {
+    every b in beds {
+      if a.host is not none and a.host == b.host { not problem.are_apart(a.absence, b.absence) }
+    }
+  }
+}
+
+pub spec fn are_for_same_puppies(a: [Bed], b: [Bed]) -> Bool {
+  a.size == b.size and every at in 0..a.size { a[at].absence == b[at].absence }
+}
+
+// The beds are the plan's for that night, with one for each puppy that's away.
+pub spec fn are_night_of(problem: Problem, routes: [Route], night: Int, beds: [Bed]) -> Bool {
+  away = problem.away_on(night, problem.absences.size)
+  beds.size == away.size and every at, bed in beds {
+    bed.absence == away[at] and bed.host == host_on(problem, routes, bed.absence, night)
+  }
+}
+
+pub spec fn differ_only_on(problem: Problem, a: [Route], b: [Route], night: Int) -> Bool {
+  every id in 0..problem.absences.size {
+    every other: Int {
+      other == night or host_on(problem, a, id, other) == host_on(problem, b, id, other)
+    }
+  }
+}
+
+pub proof fn each_night_obeys_rules(problem: Problem, routes: [Route], night: Night, beds: [Bed]) {
+  require obeys_rules(problem, routes), are_night_of(problem, routes, night, beds)
+  claim obeys_rules_on(problem, night, beds)
+
+  guests_are_the_same(problem, routes, night, beds)
+}
+
+pub proof fn rearranging_is_safe(
+  problem: Problem,
+  before: [Route],
+  after: [Route],
+  night: Night,
+  beds: [Bed],
+) {
+  require obeys_rules(problem, before), accounts_for_every_night(problem, after)
+  require differ_only_on(problem, after, before, night)
+  require are_night_of(problem, after, night, beds), obeys_rules_on(problem, night, beds)
+  claim obeys_rules(problem, after)
+
+  guests_are_the_same(problem, after, night, beds)
+}
+
+proof fn guests_are_the_same(problem: Problem, routes: [Route], night: Night, beds: [Bed]) {
+  require accounts_for_every_night(problem, routes), are_night_of(problem, routes, night, beds)
+  claim every host: HostId {
+    guest_count(beds, host) == rules.guest_count(problem, routes, host, night)
+  } by {
+    away = problem.away_on(night, routes.size)
+    prove beds.map(bed => bed.host) == away.map(id => host_on(problem, routes, id, night))
+    prove guest_count(beds, host) == beds.map(bed => bed.host).count(place => place == host)
+    prove guest_count(beds, host) == away.count(id => host_on(problem, routes, id, night) == host)
+  }
+
+  claim every id in 0..routes.size {
+    if host_on(problem, routes, id, night) is some(host) {
+      any bed in beds { bed.absence == id and bed.host == host }
+    }
+  }
+}
