@@ -3,9 +3,11 @@
 // Without the puppies that must be kept apart, this is a maximum matching. With them it's NP-hard,
 // so it's solved by branch and bound: match everyone, and if two who must part share a home, then
 // either the first is banned from it, or all who must part from the first are.
+part proofs/coverage
+
 import ./one_night {
-  Bed, are_for_same_puppies, are_within_limits, guest_count, have_no_clash, limits_on,
-  obeys_rules_on, suits,
+  Bed, are_for_same_puppies, are_within_limits, covered_count, is_fullest_on, guest_count,
+  have_no_clash, limits_on, obeys_rules_on, suits,
 }
 import ./nights { Night }
 import ./problem { AbsenceId, Problem }
@@ -27,6 +29,8 @@ pub fn fullest(
 ) -> Arrangement {
   proved require obeys_rules_on(problem, night, start)
   claim are_for_same_puppies(result.beds, start) and obeys_rules_on(problem, night, result.beds)
+  claim covered_count(result.beds) >= covered_count(start)
+  claim if result.is_best { is_fullest_on(problem, night, result.beds) }
 
   limits = problem.homes.map(home => home.limit_on(night))
   var best = copy start
@@ -38,8 +42,18 @@ pub fn fullest(
       are_for_same_puppies(branch.beds, start) and are_within_limits(problem, limits, branch.beds)
     }
 
+    // Any arrangement that beats the best so far is in a branch that's still to be tried.
+    invariant covered_count(best) >= covered_count(start)
+    invariant every other: List<Bed> {
+      if are_for_same_puppies(other, start) and obeys_rules_on(problem, night, other) {
+        covered_count(other) <= covered_count(best) or branches.any(branch => branch.allows(other))
+      }
+    }
+
     var branch = branches.pop() else break
+    spec bans = branch.bans
     while branch.cover_one_more(problem, limits) {
+      invariant branch.bans == bans
       invariant are_for_same_puppies(branch.beds, start)
         and are_within_limits(problem, limits, branch.beds)
     }
@@ -75,11 +89,9 @@ fn first_clash(problem: Problem, beds: [Bed]) -> (AbsenceId, HostId)? {
 }
 
 fn Branch.with_bans(take self, host: HostId, is_banned: fn(AbsenceId) -> Bool) -> Branch {
-  claim result.beds == (old @beds).map(bed => if is_banned(bed.absence) and bed.host == host {
-    Bed { ..bed, host: none }
-  } else {
-    bed
-  })
+  claim are_for_same_puppies(result.beds, old @beds)
+  claim every at, bed in result.beds { bed.host is none or bed.host == (old @beds)[at].host }
+  claim every ban in result.bans { (old @bans).has(ban) or (ban.1 == host and is_banned(ban.0)) }
 
   for edit bed in @beds {
     if not is_banned(bed.absence) { continue }
@@ -95,23 +107,44 @@ fn Branch.with_bans(take self, host: HostId, is_banned: fn(AbsenceId) -> Bool) -
 fn Branch.cover_one_more(edit self, problem: Problem, limits: [Limit]) -> Bool {
   proved require are_within_limits(problem, limits, @beds)
   claim are_for_same_puppies(@beds, old @beds) and are_within_limits(problem, limits, @beds)
+  claim @bans == old @bans
+  claim result or @is_full(problem, limits)
 
   var guests = List.filled(limits.size, List<Size>())
   var queue = Deque<Size>()
   for at, bed in @beds {
     invariant guests.size == limits.size
     invariant every host, here in guests { here.size == guest_count(@beds[..at], host) }
+    invariant every done, earlier in @beds[..at] {
+      if earlier.host is some(host) {
+        host < guests.size and guests[host].has(done)
+      } else {
+        queue.items().has(done)
+      }
+    }
 
     if bed.host is some(host) { guests[host].push(at) } else { queue.push_back(at) }
   }
 
   var wanted_by: List<Size?> = List.filled(limits.size, none)
   while queue.pop_front() is some(at) {
-    invariant @are_suited(problem, wanted_by)
+    invariant @are_suited(problem, wanted_by) and @are_all_full(limits, wanted_by)
+    invariant every reached, bed in @beds {
+      if is_reached(bed, wanted_by) {
+        queue.items().has(reached) or @has_tried_all(problem, limits, bed, wanted_by)
+      }
+    }
 
     absence = @beds[at].absence
-    for host in problem.absences[absence].suitable_hosts {
-      invariant @are_suited(problem, wanted_by)
+    hosts = problem.absences[absence].suitable_hosts
+    for tried, host in hosts {
+      invariant @are_suited(problem, wanted_by) and @are_all_full(limits, wanted_by)
+      invariant every done in hosts[..tried] { @has_tried(limits, absence, done, wanted_by) }
+      invariant every reached, bed in @beds {
+        if reached != at and is_reached(bed, wanted_by) {
+          queue.items().has(reached) or @has_tried_all(problem, limits, bed, wanted_by)
+        }
+      }
 
       if limits[host] == 0 or wanted_by[host] is not none or @bans.has((absence, host)) { continue }
       wanted_by[host] = at
@@ -120,18 +153,17 @@ fn Branch.cover_one_more(edit self, problem: Problem, limits: [Limit]) -> Bool {
         return true
       }
 
-      for guest in guests[host] { queue.push_back(guest) }
+      spec waiting = queue.items()
+      for pushed, guest in guests[host] {
+        invariant queue.items() == waiting + guests[host][..pushed]
+
+        queue.push_back(guest)
+      }
     }
   }
 
+  proof no_chain_means_full(self, problem, limits, wanted_by)
   false
-}
-
-// Each host suits the puppy that wants it.
-spec fn Branch.are_suited(self, problem: Problem, wanted_by: [Size?]) -> Bool {
-  every host, wanted in wanted_by {
-    if wanted is some(at) { at < @beds.size and suits(problem, @beds[at].absence, host) }
-  }
 }
 
 // Each puppy that moves frees a bed for the one before it, back to the one that had none.

@@ -42,6 +42,17 @@ pub spec fn are_for_same_puppies(a: [Bed], b: [Bed]) -> Bool {
   a.size == b.size and every at in 0..a.size { a[at].absence == b[at].absence }
 }
 
+pub spec fn covered_count(beds: [Bed]) -> Int { beds.count(bed => bed.host is not none) }
+
+// No arrangement of the same puppies that obeys the rules covers more of them.
+pub spec fn is_fullest_on(problem: Problem, night: Int, beds: [Bed]) -> Bool {
+  every other: List<Bed> {
+    if are_for_same_puppies(other, beds) and obeys_rules_on(problem, night, other) {
+      covered_count(other) <= covered_count(beds)
+    }
+  }
+}
+
 // The beds are the plan's for that night, with one for each puppy that's away.
 pub spec fn are_night_of(problem: Problem, routes: [Route], night: Int, beds: [Bed]) -> Bool {
   away = problem.away_on(night, problem.absences.size)
