@@ -1,6 +1,7 @@
 // Whole-stay planning. Every step of the search is proved to leave a valid plan.
 import ./board { Board }
 import ./coverage
+import ./most_nights { covered_on, covers_most_nights, covers_most_on }
 import ./moves
 import ./nights { Night }
 import ./one_night { Bed }
@@ -11,7 +12,8 @@ import ./rules { host_on, obeys_rules }
 import ./score { handovers, uncovered_nights }
 
 // `is_fullest` means that the search showed that no plan covers more nights.
-pub data Outcome { plan: Plan, is_fullest: Bool }
+pub type Outcome { pub readonly plan: Plan, pub readonly is_fullest: Bool }
+  claim if @is_fullest { covers_most_nights(@plan.problem, @plan.routes) }
 
 // Plans the same absences as `baseline`, which is the plan to beat.
 pub fn plan_whole_stays(baseline: Plan) -> Outcome {
@@ -83,12 +85,21 @@ fn finished(take draft: Board) -> Outcome {
 fn fill_gaps(edit draft: Board) -> Bool {
   proved require obeys_rules(draft.problem, draft.routes)
   claim draft.problem == old draft.problem and obeys_rules(draft.problem, draft.routes)
+  claim if result { covers_most_nights(draft.problem, draft.routes) }
 
   var is_fullest = true
-  for night, away in draft.problem.absences_by_night() {
+  by_night = draft.problem.absences_by_night()
+  for night, away in by_night {
     invariant draft.problem == old draft.problem and obeys_rules(draft.problem, draft.routes)
+    invariant every done, _ in by_night {
+      if is_fullest and not _rest.has(done) { covers_most_on(draft.problem, draft.routes, done) }
+    }
 
     if not fill_night(edit draft, night, away) { is_fullest = false }
+  }
+
+  proof if is_fullest {
+    most_nights.full_nights_make_a_full_plan(draft.problem, draft.routes)
   }
 
   is_fullest
@@ -99,6 +110,8 @@ fn fill_night(edit draft: Board, night: Night, away: [AbsenceId]) -> Bool {
   proved require obeys_rules(draft.problem, draft.routes)
   proved require away == draft.problem.away_on(night, draft.routes.size)
   claim draft.problem == old draft.problem and obeys_rules(draft.problem, draft.routes)
+  claim one_night.differ_only_on(draft.problem, draft.routes, old draft.routes, night)
+  claim if result { covers_most_on(draft.problem, draft.routes, night) }
 
   start = away.map(absence => Bed { absence, host: draft.bed(absence, night) })
   proof one_night.each_night_obeys_rules(draft.problem, draft.routes, night, start)
@@ -120,5 +133,9 @@ fn fill_night(edit draft: Board, night: Night, away: [AbsenceId]) -> Bool {
     night,
     found.beds,
   )
+  proof if found.is_best {
+    most_nights.fullest_beds_cover_most(draft.problem, draft.routes, night, found.beds)
+  }
+
   found.is_best
 }
