@@ -16,6 +16,13 @@ pub type Board {
 }
   claim accounts_for_every_night(@problem, @routes)
 
+  claim every route in @routes { has_known_hosts(@problem, route) }
+  claim every absence in @problem.absences {
+    every night: Night {
+      if absence.span.has(night) { @rooms.has(night) }
+    }
+  }
+
   // The two ways of keeping the plan always agree.
   claim every night, rooms in @rooms {
     rooms.size == @problem.homes.size and every host, room in rooms {
@@ -24,6 +31,12 @@ pub type Board {
       }
     }
   }
+
+pub spec fn has_known_hosts(problem: Problem, route: Route) -> Bool {
+  every bed in route {
+    if bed is some(host) { host < problem.homes.size }
+  }
+}
 
 // Every night starts uncovered.
 pub fn Board.new(problem: Problem) -> Board {
@@ -40,6 +53,7 @@ pub fn Board.new(problem: Problem) -> Board {
 fn uncovered_route(absence: Absence) -> Route { List.filled(absence.span.night_count(), none) }
 
 pub fn Board.bed(self, id: AbsenceId, night: Night) -> HostId? {
+  proved require @problem.is_away(id, night)
   claim result == host_on(@problem, @routes, id, night)
 
   @routes[id][night - @problem.absences[id].span.first]
@@ -47,8 +61,8 @@ pub fn Board.bed(self, id: AbsenceId, night: Night) -> HostId? {
 
 // This doesn't ask whether there's room, so that two puppies can swap homes a step at a time.
 pub fn Board.set_bed(edit self, id: AbsenceId, night: Night, bed: HostId?) {
+  proved require @problem.is_away(id, night) and has_known_hosts(@problem, [bed])
   claim @problem == old @problem
-  claim id < @routes.size and @problem.absences[id].span.has(night)
   claim @routes == (old @routes).with_item_at(
     id,
     (old @routes)[id].with_item_at(night - @problem.absences[id].span.first, bed),
@@ -63,6 +77,7 @@ pub fn Board.set_bed(edit self, id: AbsenceId, night: Night, bed: HostId?) {
 
 pub fn Board.set_route(edit self, id: AbsenceId, route: Route) {
   proved require id < @routes.size and route.size == @routes[id].size
+  proved require has_known_hosts(@problem, route)
   claim @problem == old @problem and @routes == (old @routes).with_item_at(id, route)
 
   first = @problem.absences[id].span.first
@@ -77,7 +92,8 @@ pub fn Board.set_route(edit self, id: AbsenceId, route: Route) {
 
 // Takes an absence off the board, and returns the route that it had.
 pub fn Board.lift(edit self, id: AbsenceId) -> Route {
-  claim id < @routes.size and @problem == old @problem and result == (old @routes)[id]
+  proved require id < @routes.size
+  claim @problem == old @problem and result == (old @routes)[id]
   claim @routes == (old @routes).with_item_at(id, @routes[id]) and is_uncovered(@routes[id])
 
   route = @routes[id]
@@ -93,7 +109,8 @@ pub fn Board.best_route(
   hosts: [HostId],
   can_move: fn(AbsenceId) -> Bool,
 ) -> Route {
-  claim id < @routes.size and result.size == @routes[id].size
+  proved require id < @routes.size and every host in hosts { host < @problem.homes.size }
+  claim result.size == @routes[id].size
   claim every offset, bed in result {
     if bed is some(host) {
       hosts.has(host)
@@ -170,6 +187,7 @@ fn Board.vacancy(self, id: AbsenceId, room: Room, can_move: fn(AbsenceId) -> Boo
 
 // The guests of which at least one has to leave before this absence can have the bed.
 pub fn Board.rivals(self, id: AbsenceId, night: Night, host: HostId) -> List<AbsenceId> {
+  proved require @problem.is_away(id, night) and host < @problem.homes.size
   claim every rival in result { host_on(@problem, @routes, rival, night) == host }
   claim are_rivals(@problem, @routes, id, night, host, result)
 

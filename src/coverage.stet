@@ -76,7 +76,9 @@ fn covered(beds: [Bed]) -> Size { beds.count(bed => bed.host is not none) }
 
 // A puppy that shares a home with one that it must part from, and that home.
 fn first_clash(problem: Problem, beds: [Bed]) -> (AbsenceId, HostId)? {
+  proved require every bed in beds { bed.absence < problem.absences.size }
   claim if result is none { have_no_clash(problem, beds) }
+  claim if result is some((absence, _)) { absence < problem.absences.size }
 
   for bed in beds {
     host = bed.host else continue
@@ -105,7 +107,7 @@ fn Branch.with_bans(take self, host: HostId, is_banned: fn(AbsenceId) -> Bool) -
 // Searches breadth first for the shortest chain of moves that ends at a spare bed, and makes them.
 // Returns false if there's none.
 fn Branch.cover_one_more(edit self, problem: Problem, limits: [Limit]) -> Bool {
-  proved require are_within_limits(problem, limits, @beds)
+  proved require limits.size == problem.homes.size and are_within_limits(problem, limits, @beds)
   claim are_for_same_puppies(@beds, old @beds) and are_within_limits(problem, limits, @beds)
   claim @bans == old @bans
   claim result or @is_full(problem, limits)
@@ -114,6 +116,11 @@ fn Branch.cover_one_more(edit self, problem: Problem, limits: [Limit]) -> Bool {
   var queue = Deque<Size>()
   for at, bed in @beds {
     invariant guests.size == limits.size
+    invariant every host, here in guests {
+      every guest in here { guest < at and @beds[guest].host == host }
+    }
+
+    invariant every waiting in queue.items() { waiting < at and @beds[waiting].host is none }
     invariant every host, here in guests { here.size == guest_count(@beds[..at], host) }
     invariant every done, earlier in @beds[..at] {
       if earlier.host is some(host) {
@@ -128,6 +135,8 @@ fn Branch.cover_one_more(edit self, problem: Problem, limits: [Limit]) -> Bool {
 
   var wanted_by: List<Size?> = List.filled(limits.size, none)
   while queue.pop_front() is some(at) {
+    invariant every queued in queue.items() { @is_reached_at(queued, wanted_by) }
+    invariant @leads_back(wanted_by)
     invariant @are_suited(problem, wanted_by) and @are_all_full(limits, wanted_by)
     invariant every reached, bed in @beds {
       if is_reached(bed, wanted_by) {
@@ -138,6 +147,8 @@ fn Branch.cover_one_more(edit self, problem: Problem, limits: [Limit]) -> Bool {
     absence = @beds[at].absence
     hosts = problem.absences[absence].suitable_hosts
     for tried, host in hosts {
+      invariant every queued in queue.items() { @is_reached_at(queued, wanted_by) }
+      invariant @is_reached_at(at, wanted_by) and @leads_back(wanted_by)
       invariant @are_suited(problem, wanted_by) and @are_all_full(limits, wanted_by)
       invariant every done in hosts[..tried] { @has_tried(limits, absence, done, wanted_by) }
       invariant every reached, bed in @beds {
@@ -168,6 +179,7 @@ fn Branch.cover_one_more(edit self, problem: Problem, limits: [Limit]) -> Bool {
 
 // Each puppy that moves frees a bed for the one before it, back to the one that had none.
 fn Branch.move_into(edit self, spare: HostId, wanted_by: [Size?]) {
+  proved require is_wanted(wanted_by, spare) and @leads_back(wanted_by)
   claim are_for_same_puppies(@beds, old @beds) and @bans == old @bans
   claim every host: HostId {
     guest_count(@beds, host) == guest_count(old @beds, host) + Int(host == spare)
@@ -180,6 +192,7 @@ fn Branch.move_into(edit self, spare: HostId, wanted_by: [Size?]) {
 
   var vacant: HostId? = spare
   while vacant is some(host) {
+    invariant @leads_back(wanted_by) and if vacant is some(next) { is_wanted(wanted_by, next) }
     invariant are_for_same_puppies(@beds, old @beds) and @bans == old @bans
     invariant every other: HostId {
       guest_count(@beds, other) + Int(vacant == other)

@@ -17,7 +17,8 @@ pub spec fn limits_on(problem: Problem, night: Int) -> [Int] {
 
 pub spec fn are_within_limits(problem: Problem, limits: [Int], beds: [Bed]) -> Bool {
   every bed in beds {
-    if bed.host is some(host) { suits(problem, bed.absence, host) }
+    bed.absence < problem.absences.size
+      and if bed.host is some(host) { suits(problem, bed.absence, host) }
   } and every host, limit in limits { guest_count(beds, host) <= limit }
 }
 

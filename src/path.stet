@@ -11,9 +11,12 @@ fn Trail.cost(self) -> (Int, Int) { (@handovers, @contested_nights) }
 
 // The last stay has a bed on every night before `end`.
 spec fn Trail.can_last_until(self, grid: [List<Vacancy>], end: Int) -> Bool {
-  @arrival < end <= grid.size and every night in @arrival..end {
-    if @host is some(host) { is_usable(grid[night], host) }
-  }
+  @arrival < end <= grid.size
+    and 0 <= @handovers < end
+    and 0 <= @contested_nights <= end
+    and every night in @arrival..end {
+      if @host is some(host) { is_usable(grid[night], host) }
+    }
 }
 
 pub spec fn is_usable(row: [Vacancy], host: Size) -> Bool {

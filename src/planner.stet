@@ -9,7 +9,7 @@ import ./plan { Plan }
 import ./problem { AbsenceId, Problem }
 import ./replan
 import ./rules { host_on, obeys_rules }
-import ./score { handovers, uncovered_nights }
+import ./score { Score, handovers, uncovered_nights }
 
 // `is_fullest` means that the search showed that no plan covers more nights.
 pub type Outcome { pub readonly plan: Plan, pub readonly is_fullest: Bool }
@@ -18,6 +18,9 @@ pub type Outcome { pub readonly plan: Plan, pub readonly is_fullest: Bool }
 // Plans the same absences as `baseline`, which is the plan to beat.
 pub fn plan_whole_stays(baseline: Plan) -> Outcome {
   claim result.plan.problem == baseline.problem
+
+  // The exception is for totals that overflow, which would take 2^63 nights.
+  claim never panics except [Score.of_routes]
 
   // Fewer handovers are never bought with more uncovered nights.
   claim uncovered_nights(result.plan.routes) <= uncovered_nights(baseline.routes)

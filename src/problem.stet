@@ -111,9 +111,13 @@ pub fn Problem.must_part(self, a: AbsenceId, b: AbsenceId) -> Bool {
   @absences[a].apart_from.has(@absences[b].puppy)
 }
 
+pub spec fn Problem.is_away(self, id: Int, night: Int) -> Bool {
+  @absences.get(id) is some(absence) and absence.span.has(night)
+}
+
 // Which of the first `count` absences have this night.
 pub spec fn Problem.away_on(self, night: Int, count: Int) -> [Int] {
-  range_list(0, count).filter(id => @absences.get(id) is some(absence) and absence.span.has(night))
+  range_list(0, count).filter(id => @is_away(id, night))
 }
 
 // Has only the nights on which some puppy is away.

@@ -7,7 +7,7 @@ import ./moves { can_take, could_take, fits, is_part_of, is_uncovered }
 import ./nights { Night }
 import ./problem { AbsenceId, Problem }
 import ./roster { HostId }
-import ./rules { Route, accounts_for_every_night, obeys_rules }
+import ./rules { Route, obeys_rules }
 import ./score { Score, handovers, is_no_worse, uncovered_nights }
 
 // These trade time for fewer handovers.
@@ -56,7 +56,7 @@ pub fn improve(edit draft: Board) {
 // first few of them may push too, and the rest take what's left. All of it is undone if the plan
 // got worse. A tie is kept, since it may open the way for a later chain.
 fn try_chain(edit draft: Board, first: AbsenceId, edit rng: Rng) {
-  proved require obeys_rules(draft.problem, draft.routes)
+  proved require obeys_rules(draft.problem, draft.routes) and first < draft.routes.size
   claim is_as_good(draft, old draft)
 
   pushes = rng.between(1, max_pushes)
@@ -92,6 +92,7 @@ fn try_chain(edit draft: Board, first: AbsenceId, edit rng: Rng) {
     placed += 1
   }
 
+  prove every lifted in chain { lifted.id < draft.routes.size }
   before = Score.of_routes(chain.map(lifted => lifted.old_route))
   after = Score.of_routes(chain.map(lifted => draft.routes[lifted.id]))
   proof only_the_chain_counts(chain, draft.routes, old draft.routes)
@@ -99,8 +100,7 @@ fn try_chain(edit draft: Board, first: AbsenceId, edit rng: Rng) {
 }
 
 fn undo(edit draft: Board, chain: [Lifted], start: ProofOnly<List<Route>>) {
-  proved require can_undo(chain, draft.routes, start)
-    and accounts_for_every_night(draft.problem, start)
+  proved require can_undo(chain, draft.routes, start) and obeys_rules(draft.problem, start)
   claim draft.problem == old draft.problem and draft.routes == start
 
   for at, lifted in chain {
@@ -148,6 +148,7 @@ fn clear_bed(
   edit chain: List<Lifted>,
   edit rng: Rng,
 ) {
+  proved require draft.problem.is_away(id, night)
   proved require can_clear(chain, draft.problem, draft.routes, id, night, host)
   claim has_only_lifted(chain, draft, old chain, old draft)
   claim can_take(draft.problem, draft.routes, id, night, host)
@@ -184,7 +185,7 @@ fn settle(edit draft: Board) {
 
 // Returns whether the absence got a better route.
 fn replan_alone(edit draft: Board, id: AbsenceId) -> Bool {
-  proved require obeys_rules(draft.problem, draft.routes)
+  proved require obeys_rules(draft.problem, draft.routes) and id < draft.routes.size
   claim is_as_good(draft, old draft)
 
   old_route = draft.lift(id)

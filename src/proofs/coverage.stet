@@ -41,6 +41,17 @@ spec fn is_reached(bed: Bed, wanted_by: [Size?]) -> Bool {
   if bed.host is some(host) { is_wanted(wanted_by, host) } else { true }
 }
 
+spec fn Branch.is_reached_at(self, at: Size, wanted_by: [Size?]) -> Bool {
+  at < @beds.size and is_reached(@beds[at], wanted_by)
+}
+
+// A puppy that wants a host can give up its own bed, if it has one, to another that wants that.
+spec fn Branch.leads_back(self, wanted_by: [Size?]) -> Bool {
+  every wanted in wanted_by {
+    if wanted is some(at) { @is_reached_at(at, wanted_by) }
+  }
+}
+
 spec fn Branch.has_tried(
   self,
   limits: [Limit],
