@@ -82,7 +82,6 @@ pub fn Board.set_route(edit self, id: AbsenceId, route: Route) {
 
   first = @problem.absences[id].span.first
   for offset, bed in route {
-    invariant @problem == old @problem
     invariant @routes
       == (old @routes).with_item_at(id, route[..offset] + (old @routes)[id][offset..])
 

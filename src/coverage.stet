@@ -115,12 +115,10 @@ fn Branch.cover_one_more(edit self, problem: Problem, limits: [Limit]) -> Bool {
   var guests = List.filled(limits.size, List<Size>())
   var queue = Deque<Size>()
   for at, bed in @beds {
-    invariant guests.size == limits.size
     invariant every host, here in guests {
       every guest in here { guest < at and @beds[guest].host == host }
     }
 
-    invariant every waiting in queue.items() { waiting < at and @beds[waiting].host is none }
     invariant every host, here in guests { here.size == guest_count(@beds[..at], host) }
     invariant every done, earlier in @beds[..at] {
       if earlier.host is some(host) {
@@ -193,15 +191,9 @@ fn Branch.move_into(edit self, spare: HostId, wanted_by: [Size?]) {
   var vacant: HostId? = spare
   while vacant is some(host) {
     invariant @leads_back(wanted_by) and if vacant is some(next) { is_wanted(wanted_by, next) }
-    invariant are_for_same_puppies(@beds, old @beds) and @bans == old @bans
     invariant every other: HostId {
       guest_count(@beds, other) + Int(vacant == other)
         == guest_count(old @beds, other) + Int(other == spare)
-    }
-
-    invariant every at, bed in @beds {
-      bed.host == (old @beds)[at].host
-        or (bed.host is some(other) and wanted_by.get(other) == some(some(at)))
     }
 
     at = wanted_by[host] else panic("the search came through this host")

@@ -36,7 +36,6 @@ pub proof fn fullest_beds_cover_most(problem: Problem, routes: [Route], night: N
   } by {
     rival = beds.map(bed => Bed { ..bed, host: host_on(problem, other, bed.absence, night) })
     one_night.each_night_obeys_rules(problem, other, night, rival)
-    beds_count_the_covered(problem, other, night, rival)
   }
 }
 
@@ -103,9 +102,6 @@ proof fn count_by_night(problem: Problem, routes: [Route], from: Int, to: Int) {
     id => covered_in(routes.get(id) else []),
     night => covered_on(problem, routes, night),
   )
-  prove ids.sum(id => covered_in(routes.get(id) else [])) == routes.sum(route => covered_in(route))
-  prove routes.sum(route => route.size)
-    == problem.absences.sum(absence => absence.span.last - absence.span.first + 1)
   prove every route in routes {
     covered_in(route) + route.count(bed => bed is none) == route.size
   }

@@ -50,6 +50,8 @@ pub fn best_path(grid: [List<Vacancy>]) -> List<Size?> {
     var best_tonight: Trail? = none
     for host, vacancy in row {
       invariant if best_tonight is some(trail) { trail.can_last_until(grid, night + 1) }
+
+      // The hosts before this one have been brought up to tonight, and the rest are a night behind.
       invariant every column, best in best_by_host {
         if best is some(trail) {
           trail.host == column and trail.can_last_until(grid, night + Int(column < host))

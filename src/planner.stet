@@ -59,12 +59,7 @@ fn draft_of(start: Plan) -> Board {
   claim result.problem == start.problem and result.routes == start.routes
 
   var draft = Board(start.problem)
-  for id, route in start.routes {
-    invariant draft.problem == start.problem and draft.routes[..id] == start.routes[..id]
-
-    draft.set_route(id, route)
-  }
-
+  for id, route in start.routes { draft.set_route(id, route) }
   draft
 }
 

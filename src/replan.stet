@@ -38,11 +38,7 @@ pub fn improve(edit draft: Board) {
 
   var rng = random.new(seed)
   for _ in 0..rounds {
-    invariant is_as_good(draft, old draft)
-
     for id, ideal in ideals {
-      invariant is_as_good(draft, old draft)
-
       if ideal.is_better_than(Score.of_route(draft.routes[id])) {
         try_chain(edit draft, id, edit rng)
       }
@@ -103,14 +99,7 @@ fn undo(edit draft: Board, chain: [Lifted], start: ProofOnly<List<Route>>) {
   proved require can_undo(chain, draft.routes, start) and obeys_rules(draft.problem, start)
   claim draft.problem == old draft.problem and draft.routes == start
 
-  for at, lifted in chain {
-    invariant draft.problem == old draft.problem
-    invariant every id, route in draft.routes {
-      route == start[id] or any later in at..chain.size { chain[later].id == id }
-    }
-
-    draft.set_route(lifted.id, lifted.old_route)
-  }
+  for lifted in chain { draft.set_route(lifted.id, lifted.old_route) }
 }
 
 // Lifts the absences that are in the way of a route, and adds them to the chain. None is lifted
@@ -176,8 +165,6 @@ fn settle(edit draft: Board) {
 
     has_improved = false
     for id in 0..draft.routes.size {
-      invariant is_as_good(draft, old draft)
-
       if replan_alone(edit draft, id) { has_improved = true }
     }
   }

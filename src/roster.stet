@@ -128,16 +128,6 @@ pub fn Roster.trips(self) -> List<Trip> {
   var trips = List<Trip>()
   for id, puppy in @puppies {
     invariant every trip in trips { trip.puppy < id }
-    invariant every done in 0..id {
-      every night: Int {
-        trips.any(trip => trip.puppy == done and trip.dates.has(night))
-          == @puppies[done].is_away(night)
-      }
-    }
-
-    invariant every later in 0..trips.size {
-      every earlier in 0..later { are_separate(trips[earlier], trips[later]) }
-    }
 
     trips.append(puppy.trips(id))
   }

@@ -127,7 +127,6 @@ proof fn wanted_hosts_take_no_more(other: [Bed], beds: [Bed], wanted_by: [Size?]
   if count > 0 {
     wanted_hosts_take_no_more(other, beds, wanted_by, count - 1)
     one_more_host(other, wanted_by, count - 1)
-    one_more_host(beds, wanted_by, count - 1)
   }
 }
 
