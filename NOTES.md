@@ -16,6 +16,7 @@
 4. A puppy only stays with a household that passed the old suitability check, and is free that night.
 5. Fewer handovers are never bought with more uncovered nights. The whole-stay plan never has more
    uncovered nights than the old method's, and only has more handovers if it covers more nights.
+6. The report only says that no plan can cover more nights if no plan that obeys rules 1 to 4 does.
 
 ## Other rules
 - A puppy's `away` entries that overlap, or have no night at home between them, are one absence.

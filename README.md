@@ -65,25 +65,40 @@ the first on the list. The new one (src/planner.stet) has three steps:
 3. A puppy with a poor path takes a better one, and those that it pushes out are replanned in turn. The
    change is undone if the plan as a whole got worse (src/replan.stet).
 
-A year for 1,200 puppies takes about 2 seconds with 600 hosts, and about 35 with only 150.
+A year for 1,200 puppies takes a second or two with 600 hosts, and up to a minute with only 150.
 
 ## What's proved, checked and tested
+Here "suitable" means passed by the old module, and the roster is what was read from the file.
+
 **Proved**
+- Planning starts from just what the roster says. Joining a puppy's dates into absences never loses,
+  adds or repeats a night. Each absence has the right puppy, keep-apart list and suitable hosts, and
+  each home has its own limit and free nights (src/roster.stet, src/problem.stet).
+- The whole-stay search only makes plans that obey these rules (src/rules.stet):
+  - Each night away has exactly one host or is flagged as uncovered.
+  - No home exceeds its limit, or hosts puppies that must be kept apart.
+  - Each host is free that night, and suitable.
+- That search never panics, unless a total passes 2^63. The proof doesn't cover running out of memory,
+  or say that the search ends.
 - The whole-stay plan never has more uncovered nights in total than the old method's. It only has more
   handovers if it covers more nights.
-- Joining a puppy's dates into absences, and splitting an absence into stays, never loses, adds or
-  repeats a night.
+- When the search finds that no plan can cover more nights, no plan that obeys the rules does
+  (src/most_nights.stet).
+- Splitting an absence into stays never loses, adds or repeats a night, and each stay has its nights'
+  host. A new stay begins only where the place changes, so the stays have just the handovers that the
+  totals count (src/plan.stet).
 
-**Checked on every run,** for both plans, before either is printed. The check is proved to accept
-exactly the plans that obey these rules. That the two methods make such plans is only tested.
-- Each night away has exactly one host or is flagged as uncovered.
-- No home exceeds its limit, or hosts puppies that must be kept apart.
-- Each host is free that night, and was passed as suitable by the old module.
+**Checked on every run**
+- Both plans obey the rules above, before either is printed. The check is proved to accept exactly the
+  plans that do. That the old method makes such plans is only tested.
+- The suitability check answers for every absence, and names only hosts in the roster.
 
 **Only tested**
-- The Python, turning the roster into the dates and limits that the check uses, and printing.
-- That no plan covers more nights when the report says so. This is compared with an exhaustive search
-  on small schools. If very many puppies must be kept apart, the search can give up, and the report
-  says that instead.
+- The Python, including who is suitable, and reading the roster's file and refusing its mistakes.
+- Turning stays, totals and the last line into text. A script checks the rules, with each puppy's age,
+  on what's printed for two large schools.
+- That the search does find the fullest cover, since one that always gave up would meet the proof. What
+  the command prints is compared with an exhaustive search of small rosters, which have litters and
+  young puppies. If very many puppies must be kept apart, the search can give up, and the report says so.
 - That handovers are few. They aren't always the fewest possible, but over 100 small schools their total
   is within 1% of that.
