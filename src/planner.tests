@@ -51,6 +51,41 @@ test "two handovers are accepted to cover one more night" {
   expect whole_stays(school) == [[0, 1, 0], [0]]
 }
 
+test "every night is covered when three litters only just fit" {
+  var school = sketch(
+    [
+      "....xxx.......",
+      "....xxxxxxx...",
+      ".xxxxxxxxxx...",
+      ".....xxxxxxxx.",
+      "..xxxxxxxx....",
+      "......xxxx....",
+      "....xxx.......",
+      "..xxxxx.......",
+      "...xxxxxxxx...",
+      "..xxxxx.......",
+      "....xxxxxx....",
+      ".....xxxx.....",
+      "...xxxxxx.....",
+    ],
+    [
+      "..44444444444.",
+      "...33333333...",
+      "....333333....",
+      "333333333.....",
+      "...11111111...",
+      ".....333333333",
+      "......44444...",
+    ],
+  )
+
+  names = school.puppies.map(puppy => puppy.name)
+  school.keep_apart = [names[..7], names[7..11], names[11..]]
+  school.puppies[10].needs_fenced_garden = true
+  for host in [3, 4] { school.hosts[host].has_fenced_garden = true }
+  expect Score.of_routes(whole_stays(school)).uncovered_nights == 0
+}
+
 test "no plan at all has fewer uncovered nights" (seed: u64) {
   school = random_school(seed, 5, 3, 6)
   (fewest_uncovered, _) = exhaustive.best_score(school)
