@@ -86,7 +86,7 @@ fn next_places(school: Roster, night: Int, start: Arrangement) -> List<Int> {
   places
 }
 
-fn includes(entries: [Dates], night: Int) -> Bool {
+pub fn includes(entries: [Dates], night: Int) -> Bool {
   entries.any(dates => dates.first_night.day_number() <= night <= dates.last_night.day_number())
 }
 
@@ -94,7 +94,7 @@ fn are_grouped(school: Roster, a: Puppy, b: Puppy) -> Bool {
   school.keep_apart.any(group => group.has(a.name) and group.has(b.name))
 }
 
-fn suits(host: Host, puppy: Puppy, night: Int) -> Bool {
+pub fn suits(host: Host, puppy: Puppy, night: Int) -> Bool {
   var left_home = night
   while includes(puppy.away, left_home - 1) { left_home -= 1 }
 

@@ -2,7 +2,8 @@
 import json
 import system { FakeDisk, FakeEnv, FakeLog, FakeStdout }
 import ./exhaustive
-import ./sketches { sketch, varied_school }
+import ./max_flow
+import ./sketches { school_of_litters, sketch, varied_school }
 
 with Env = FakeEnv.new(),
   Fs, Disk = FakeDisk.new(),
@@ -67,14 +68,22 @@ test "dates at both ends of the calendar are planned" {
     == 1
 }
 
-test "no plan for the roster covers more nights when the report says so" (seed: u64) {
-  school = varied_school(seed, 6, 4, 6)
+fn expect_fullest_cover(school: Roster, fewest: Int) {
   expect run_on(json.encode(school)) == 0
 
-  fewest = exhaustive.fewest_uncovered(school)
   totals = Stdout.out.lines().first_where(line => line.starts_with("Whole stays")) else ""
   expect totals.ends_with(" {fewest}")
   expect Stdout.out.ends_with("No plan can cover more nights with these hosts.\n") == (fewest > 0)
+}
+
+test "no plan for the roster covers more nights when the report says so" (seed: u64) {
+  school = varied_school(seed, 6, 4, 6)
+  expect_fullest_cover(school, exhaustive.fewest_uncovered(school))
+}
+
+test "litters of any size get the fullest cover, and the report says so" (seed: u64) {
+  school = school_of_litters(seed)
+  expect_fullest_cover(school, max_flow.fewest_uncovered(school))
 }
 
 test "a large litter that must be kept apart is planned, and any doubt is admitted" {

@@ -103,6 +103,44 @@ pub fn varied_school(seed: u64, puppy_count: Size, host_count: Size, night_count
   school
 }
 
+// Up to six litters of up to ten, which are all away at about the same time. There are about as
+// many beds as puppies, and no puppy is in two groups.
+pub fn school_of_litters(seed: u64) -> Roster {
+  var rng = random.new(seed)
+  var school = sketch([], [])
+  for _ in 0..rng.between(1, 6) {
+    born = night_after(-rng.between(100, 400))
+    litter = List.filled_by(rng.between(2, 10), at => Puppy {
+      name: "puppy {school.puppies.size + at}",
+      born,
+      away: [around_midweek(edit rng)],
+      cannot_live_with: Company.all.filter(_ => rng.chance(0.1)),
+      needs_fenced_garden: rng.chance(0.3),
+    })
+
+    school.keep_apart.push(litter.map(each_puppy => each_puppy.name))
+    school.puppies.append(litter)
+  }
+
+  for id in 0..school.puppies.size / 2 + rng.below(4) {
+    school.hosts.push(Host {
+      name: "host {id}",
+      limit: rng.between(1, 4),
+      free: [around_midweek(edit rng)],
+      hours_alone: rng.below(5),
+      lives_with: Company.all.filter(_ => rng.chance(0.25)),
+      has_fenced_garden: rng.chance(0.6),
+    })
+  }
+
+  rng.shuffle(edit school.puppies)
+  school
+}
+
+fn around_midweek(edit rng: random.Rng) -> Dates {
+  Dates { first_night: night_after(rng.between(0, 3)), last_night: night_after(rng.between(3, 6)) }
+}
+
 fn random_dates(edit rng: random.Rng, night_count: Size) -> List<Dates> {
   List.filled_by(rng.between(1, 3), _ => {
     a = rng.below(night_count)
