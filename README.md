@@ -99,6 +99,7 @@ Here "suitable" means passed by the old module, and the roster is what was read 
   on what's printed for two large schools.
 - That the search does find the fullest cover, since one that always gave up would meet the proof. What
   the command prints is compared with an exhaustive search of small rosters, which have litters and
-  young puppies. If very many puppies must be kept apart, the search can give up, and the report says so.
+  young puppies, and with a maximum flow for up to six litters of ten. If `keep_apart` groups overlap,
+  the search can give up, even on 15 puppies, and the report says so.
 - That handovers are few. They aren't always the fewest possible, but over 100 small schools their total
   is within 1% of that.

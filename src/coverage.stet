@@ -1,10 +1,12 @@
 // Finds beds for as many puppies as possible on one night, whatever that costs in handovers.
 //
-// Without the puppies that must be kept apart, this is a maximum matching. With them it's NP-hard,
-// so it's solved by branch and bound: match everyone, and if two who must part share a home, then
-// either the first is banned from it, or all who must part from the first are.
+// If only littermates must be kept apart, this is a maximum matching in which a home takes one
+// puppy from each litter. With groups that overlap it's NP-hard, so it's solved by branch and
+// bound: match everyone, and if two who must part share a home, then either the first is banned
+// from it, or all who must part from the first are.
 part proofs/coverage
 
+import ./litters { LitterId, are_litters, find_litters }
 import ./one_night {
   Bed, are_for_same_puppies, are_within_limits, covered_count, is_fullest_on, guest_count,
   have_no_clash, limits_on, obeys_rules_on, suits,
@@ -18,6 +20,13 @@ pub data Arrangement { beds: List<Bed>, is_best: Bool }
 
 // A step of the search. Its beds are within the limits, but may put together two who must part.
 type Branch { beds: List<Bed>, bans: List<(AbsenceId, HostId)> = [] }
+
+// A search for a chain of moves. Puppies are known by the positions of their beds.
+type ChainSearch {
+  queue: Deque<Size>,  // The puppies that have yet to look for another bed.
+  pushed_by: List<Size?>,  // For each puppy, one that could have its bed.
+  is_full: List<Bool>,  // For each home, whether it was found full and all its guests were pushed.
+}
 
 // `start` has a Bed for every puppy that's away. It's returned as it is unless more puppies can be
 // covered.
@@ -33,6 +42,7 @@ pub fn fullest(
   claim if result.is_best { is_fullest_on(problem, night, result.beds) }
 
   limits = problem.homes.map(home => home.limit_on(night))
+  litter_of = find_litters(problem, start)
   var best = copy start
   var branches: List<Branch> = [Branch { beds: start }]
   prove limits == limits_on(problem, night)
@@ -52,7 +62,7 @@ pub fn fullest(
 
     var branch = branches.pop() else break
     spec bans = branch.bans
-    while branch.cover_one_more(problem, limits) {
+    while branch.cover_one_more(problem, limits, litter_of) {
       invariant branch.bans == bans
       invariant are_for_same_puppies(branch.beds, start)
         and are_within_limits(problem, limits, branch.beds)
@@ -106,8 +116,14 @@ fn Branch.with_bans(take self, host: HostId, is_banned: fn(AbsenceId) -> Bool) -
 
 // Searches breadth first for the shortest chain of moves that ends at a spare bed, and makes them.
 // Returns false if there's none.
-fn Branch.cover_one_more(edit self, problem: Problem, limits: [Limit]) -> Bool {
+fn Branch.cover_one_more(
+  edit self,
+  problem: Problem,
+  limits: [Limit],
+  litter_of: [LitterId],
+) -> Bool {
   proved require limits.size == problem.homes.size and are_within_limits(problem, limits, @beds)
+  proved require are_litters(problem, @beds, litter_of)
   claim are_for_same_puppies(@beds, old @beds) and are_within_limits(problem, limits, @beds)
   claim @bans == old @bans
   claim result or @is_full(problem, limits)
@@ -131,72 +147,92 @@ fn Branch.cover_one_more(edit self, problem: Problem, limits: [Limit]) -> Bool {
     if bed.host is some(host) { guests[host].push(at) } else { queue.push_back(at) }
   }
 
-  var wanted_by: List<Size?> = List.filled(limits.size, none)
-  while queue.pop_front() is some(at) {
-    invariant every queued in queue.items() { @is_reached_at(queued, wanted_by) }
-    invariant @leads_back(wanted_by)
-    invariant @are_suited(problem, wanted_by) and @are_all_full(limits, wanted_by)
-    invariant every reached, bed in @beds {
-      if is_reached(bed, wanted_by) {
-        queue.items().has(reached) or @has_tried_all(problem, limits, bed, wanted_by)
+  var search = ChainSearch {
+    queue,
+    pushed_by: List.filled(@beds.size, none),
+    is_full: List.filled(limits.size, false),
+  }
+
+  while search.queue.pop_front() is some(at) {
+    invariant search.is_sound(problem, limits, @beds)
+    invariant every other in 0..@beds.size {
+      if search.is_done_with(@beds, other) {
+        @has_tried_all(problem, limits, litter_of, search, other)
       }
     }
 
     absence = @beds[at].absence
     hosts = problem.absences[absence].suitable_hosts
     for tried, host in hosts {
-      invariant every queued in queue.items() { @is_reached_at(queued, wanted_by) }
-      invariant @is_reached_at(at, wanted_by) and @leads_back(wanted_by)
-      invariant @are_suited(problem, wanted_by) and @are_all_full(limits, wanted_by)
-      invariant every done in hosts[..tried] { @has_tried(limits, absence, done, wanted_by) }
-      invariant every reached, bed in @beds {
-        if reached != at and is_reached(bed, wanted_by) {
-          queue.items().has(reached) or @has_tried_all(problem, limits, bed, wanted_by)
+      invariant search.is_sound(problem, limits, @beds)
+      invariant every done in hosts[..tried] { @has_tried(limits, litter_of, search, at, done) }
+      invariant every other in 0..@beds.size {
+        if other != at and search.is_done_with(@beds, other) {
+          @has_tried_all(problem, limits, litter_of, search, other)
         }
       }
 
-      if limits[host] == 0 or wanted_by[host] is not none or @bans.has((absence, host)) { continue }
-      wanted_by[host] = at
-      if guests[host].size < limits[host] {
-        @move_into(host, wanted_by)
+      if limits[host] == 0 or search.is_full[host] or @bans.has((absence, host)) { continue }
+
+      // A littermate's bed is the only one to be had here, however many are spare.
+      if guests[host].first_where(guest => litter_of[guest] == litter_of[at]) is some(littermate) {
+        search.push_out([littermate], at)
+      } else if guests[host].size >= limits[host] {
+        search.push_out(guests[host], at)
+        search.is_full[host] = true
+      } else {
+        @move_into(host, at, search.pushed_by, proof_only(problem))
         return true
-      }
-
-      spec waiting = queue.items()
-      for pushed, guest in guests[host] {
-        invariant queue.items() == waiting + guests[host][..pushed]
-
-        queue.push_back(guest)
       }
     }
   }
 
-  proof no_chain_means_full(self, problem, limits, wanted_by)
+  proof no_chain_means_full(self, problem, limits, litter_of, search)
   false
 }
 
-// Each puppy that moves frees a bed for the one before it, back to the one that had none.
-fn Branch.move_into(edit self, spare: HostId, wanted_by: [Size?]) {
-  proved require is_wanted(wanted_by, spare) and @leads_back(wanted_by)
+// Has `guests` look for other beds so that `pusher` can have one of theirs. None looks twice.
+fn ChainSearch.push_out(edit self, guests: [Size], pusher: Size) {
+  proved require every guest in guests { guest < @pushed_by.size }
+  claim @has_pushed(old self, guests, pusher)
+
+  for done, guest in guests {
+    invariant @has_pushed(old self, guests[..done], pusher)
+
+    if @pushed_by[guest] is not none { continue }
+    @pushed_by[guest] = pusher
+    @queue.push_back(guest)
+  }
+}
+
+// Each puppy that moves frees a bed for the one that pushed it, back to the one that had none.
+fn Branch.move_into(
+  edit self,
+  spare: HostId,
+  last: Size,
+  take pushed_by: List<Size?>,
+  problem: ProofOnly<Problem>,
+) {
+  proved require last < @beds.size and suits(problem, @beds[last].absence, spare)
+  proved require are_suited(problem, @beds, pushed_by)
   claim are_for_same_puppies(@beds, old @beds) and @bans == old @bans
   claim every host: HostId {
-    guest_count(@beds, host) == guest_count(old @beds, host) + Int(host == spare)
+    guest_count(@beds, host) <= guest_count(old @beds, host) + Int(host == spare)
   }
 
-  claim every at, bed in @beds {
-    bed.host == (old @beds)[at].host
-      or (bed.host is some(host) and wanted_by.get(host) == some(some(at)))
-  }
+  claim are_moved_suitably(problem, @beds, old @beds)
 
-  var vacant: HostId? = spare
-  while vacant is some(host) {
-    invariant @leads_back(wanted_by) and if vacant is some(next) { is_wanted(wanted_by, next) }
+  var mover: Size? = last, vacant: HostId? = spare
+  while mover is some(at) {
+    invariant are_for_same_puppies(@beds, old @beds) and are_suited(problem, @beds, pushed_by)
+    invariant are_moved_suitably(problem, @beds, old @beds)
+    invariant if mover is some(next) { could_have(problem, @beds, next, vacant) }
     invariant every other: HostId {
       guest_count(@beds, other) + Int(vacant == other)
         == guest_count(old @beds, other) + Int(other == spare)
     }
 
-    at = wanted_by[host] else panic("the search came through this host")
-    vacant = replace(edit @beds[at].host, host)
+    vacant = replace(edit @beds[at].host, vacant)
+    mover = pushed_by[at].take()
   }
 }

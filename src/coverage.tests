@@ -38,7 +38,8 @@ test "a litter is spread over homes that could each take all of it" {
 }
 
 test "a search that's cut short says so, and still keeps puppies apart" {
-  to_solve = Problem.from_roster(sketch(["x", "x"], ["2"], keep_apart: [(0, 1)]))
+  ring = List.filled_by(5, id => (id, (id + 1) % 5))
+  to_solve = Problem.from_roster(sketch(List.filled(5, "x"[..]), ["3", "3"], keep_apart: ring))
   found = arranged(to_solve, max_tries: each(1, 2))
   expect not found.is_best
   expect rules.is_valid(to_solve, found.beds.map(bed => [bed.host]))

@@ -86,12 +86,20 @@ test "litters of any size get the fullest cover, and the report says so" (seed: 
   expect_fullest_cover(school, max_flow.fewest_uncovered(school))
 }
 
-test "a large litter that must be kept apart is planned, and any doubt is admitted" {
+test "a large litter that must be kept apart is planned" {
   var school = sketch(List.filled(12, "x"[..]), List.filled(11, "2"[..]))
   school.keep_apart = [school.puppies.map(puppy => puppy.name)]
+  expect_fullest_cover(school, 1)
+  expect Stdout.out.contains("Whole stays              12     11          0                 1\n")
+}
+
+test "groups that overlap in a ring are planned, and any doubt is admitted" {
+  var school = sketch(List.filled(15, "x"[..]), List.filled(7, "3"[..]))
+  school.keep_apart =
+    List.filled_by(5, group => List.filled_by(6, at => "puppy {(3 * group + at) % 15}"))
   expect run_on(json.encode(school)) == 0
   expect Stdout.out.contains(
-    "Whole stays              12     11          0                 1\n\nAnother plan might"
+    "Whole stays              15     14          0                 1\n\nAnother plan might"
   )
 }
 

@@ -7,83 +7,119 @@ spec fn Branch.allows(self, beds: [Bed]) -> Bool {
   }
 }
 
-// No arrangement within the limits and the bans covers more puppies.
+// No arrangement that obeys the rules and the bans covers more puppies.
 spec fn Branch.is_full(self, problem: Problem, limits: [Limit]) -> Bool {
   every other: List<Bed> {
     if are_for_same_puppies(other, @beds)
         and are_within_limits(problem, limits, other)
+        and have_no_clash(problem, other)
         and @allows(other) {
       covered_count(other) <= covered_count(@beds)
     }
   }
 }
 
-// Each host suits the puppy that wants it.
-spec fn Branch.are_suited(self, problem: Problem, wanted_by: [Size?]) -> Bool {
-  every host, wanted in wanted_by {
-    if wanted is some(at) { at < @beds.size and suits(problem, @beds[at].absence, host) }
+spec fn could_have(problem: Problem, beds: [Bed], at: Size, place: HostId?) -> Bool {
+  at < beds.size and if place is some(host) { suits(problem, beds[at].absence, host) }
+}
+
+// Each bed suits the puppy that pushes for it.
+spec fn are_suited(problem: Problem, beds: [Bed], pushed_by: [Size?]) -> Bool {
+  pushed_by.size == beds.size and every at, bed in beds {
+    if pushed_by[at] is some(pusher) { could_have(problem, beds, pusher, bed.host) }
   }
 }
 
-spec fn is_wanted(wanted_by: [Size?], host: Int) -> Bool {
-  0 <= host < wanted_by.size and wanted_by[host] is not none
-}
-
-// No host that's wanted has a spare bed.
-spec fn Branch.are_all_full(self, limits: [Limit], wanted_by: [Size?]) -> Bool {
-  wanted_by.size == limits.size and every host, limit in limits {
-    if is_wanted(wanted_by, host) { guest_count(@beds, host) >= limit }
+spec fn are_moved_suitably(problem: Problem, beds: [Bed], before: [Bed]) -> Bool {
+  beds.size == before.size and every at, bed in beds {
+    bed.host == before[at].host or could_have(problem, beds, at, bed.host)
   }
 }
 
-// The puppy has no bed, or one that's wanted, so the search looks for another.
-spec fn is_reached(bed: Bed, wanted_by: [Size?]) -> Bool {
-  if bed.host is some(host) { is_wanted(wanted_by, host) } else { true }
+spec fn ChainSearch.is_pushed(self, at: Int) -> Bool {
+  0 <= at < @pushed_by.size and @pushed_by[at] is not none
 }
 
-spec fn Branch.is_reached_at(self, at: Size, wanted_by: [Size?]) -> Bool {
-  at < @beds.size and is_reached(@beds[at], wanted_by)
+spec fn is_in_full_home(bed: Bed, is_full: [Bool]) -> Bool {
+  bed.host is some(host) and host < is_full.size and is_full[host]
 }
 
-// A puppy that wants a host can give up its own bed, if it has one, to another that wants that.
-spec fn Branch.leads_back(self, wanted_by: [Size?]) -> Bool {
-  every wanted in wanted_by {
-    if wanted is some(at) { @is_reached_at(at, wanted_by) }
-  }
+// What the search has noted so far is true of the beds.
+spec fn ChainSearch.is_sound(self, problem: Problem, limits: [Limit], beds: [Bed]) -> Bool {
+  are_suited(problem, beds, @pushed_by)
+    and every queued in @queue.items() { queued < beds.size }
+    and @is_full.size == limits.size
+    and every host, limit in limits {
+      if @is_full[host] { guest_count(beds, host) >= limit }
+    }
+    and every at, bed in beds {
+      if is_in_full_home(bed, @is_full) { @is_pushed(at) }
+    }
+}
+
+// All that has changed is that those of `guests` that weren't yet pushed now are, and are queued.
+spec fn ChainSearch.has_pushed(self, before: ChainSearch, guests: [Size], pusher: Size) -> Bool {
+  @is_full == before.is_full
+    and @pushed_by.size == before.pushed_by.size
+    and every guest in guests { @is_pushed(guest) }
+    and every at in 0..@pushed_by.size {
+      @pushed_by[at] == before.pushed_by[at]
+        or (@pushed_by[at] == pusher and guests.has(at) and @queue.items().has(at))
+    }
+    and every queued in before.queue.items() { @queue.items().has(queued) }
+    and every queued in @queue.items() { before.queue.items().has(queued) or guests.has(queued) }
+}
+
+// The puppy has no bed or was pushed, and has had its turn to look for another.
+spec fn ChainSearch.is_done_with(self, beds: [Bed], at: Size) -> Bool {
+  at < beds.size and (beds[at].host is none or @is_pushed(at)) and not @queue.items().has(at)
 }
 
 spec fn Branch.has_tried(
   self,
   limits: [Limit],
-  absence: AbsenceId,
+  litter_of: [LitterId],
+  search: ChainSearch,
+  at: Size,
   host: HostId,
-  wanted_by: [Size?],
 ) -> Bool {
-  limits.get(host) == 0 or is_wanted(wanted_by, host) or @bans.has((absence, host))
+  if at >= @beds.size or litter_of.size != @beds.size { return false }
+  limits.get(host) == 0
+    or search.is_full.get(host) == true
+    or @bans.has((@beds[at].absence, host))
+    or any guest, bed in @beds {
+      bed.host == host and litter_of[guest] == litter_of[at] and search.is_pushed(guest)
+    }
 }
 
 spec fn Branch.has_tried_all(
   self,
   problem: Problem,
   limits: [Limit],
-  bed: Bed,
-  wanted_by: [Size?],
+  litter_of: [LitterId],
+  search: ChainSearch,
+  at: Size,
 ) -> Bool {
+  bed = @beds.get(at) else return false
   absence = problem.absences.get(bed.absence) else return false
-  every host in absence.suitable_hosts { @has_tried(limits, bed.absence, host, wanted_by) }
+  every host in absence.suitable_hosts { @has_tried(limits, litter_of, search, at, host) }
 }
 
-// The puppies that were reached can only go to the wanted hosts, which are full, and all the other
-// puppies have beds already.
+// The full homes can take no more. Anywhere else, a puppy that looked for a bed can only replace a
+// littermate that did too, and the puppies that didn't look have beds already.
 proof fn no_chain_means_full(
   branch: Branch,
   problem: Problem,
   limits: [Limit],
-  wanted_by: [Size?],
+  litter_of: [LitterId],
+  search: ChainSearch,
 ) {
-  require branch.are_all_full(limits, wanted_by)
-  require every bed in branch.beds {
-    if is_reached(bed, wanted_by) { branch.has_tried_all(problem, limits, bed, wanted_by) }
+  require are_litters(problem, branch.beds, litter_of)
+  require search.is_sound(problem, limits, branch.beds)
+  require every at, bed in branch.beds {
+    if bed.host is none or search.is_pushed(at) {
+      branch.has_tried_all(problem, limits, litter_of, search, at)
+    }
   }
 
   claim branch.is_full(problem, limits)
@@ -91,47 +127,113 @@ proof fn no_chain_means_full(
   prove every other: List<Bed> {
     if are_for_same_puppies(other, branch.beds)
         and are_within_limits(problem, limits, other)
+        and have_no_clash(problem, other)
         and branch.allows(other) {
       covered_count(other) <= covered_count(branch.beds)
     }
   } by {
-    wanted_hosts_take_no_more(other, branch.beds, wanted_by, wanted_by.size)
-    prove every at, bed in other {
-      if not is_reached(bed, wanted_by) { not is_reached(branch.beds[at], wanted_by) }
-    }
-
-    prove other.count(bed => not is_reached(bed, wanted_by))
-      <= branch.beds.count(bed => not is_reached(bed, wanted_by))
-    prove covered_count(other)
-      == with_wanted_hosts(other, wanted_by, wanted_by.size)
-        + other.count(bed => not is_reached(bed, wanted_by))
-    prove covered_count(branch.beds)
-      == with_wanted_hosts(branch.beds, wanted_by, wanted_by.size)
-        + branch.beds.count(bed => not is_reached(bed, wanted_by))
+    full_homes_take_no_more(other, branch.beds, search.is_full, search.is_full.size)
+    other_homes_take_no_more(other, branch.beds, litter_of, search)
+    count_both_kinds_of_home(other, search.is_full)
+    count_both_kinds_of_home(branch.beds, search.is_full)
   }
 }
 
-// How many puppies are with a host that's wanted, among the first `count` hosts.
-spec fn with_wanted_hosts(beds: [Bed], wanted_by: [Size?], count: Int) -> Int {
-  beds.count(bed => bed.host is some(host) and host < count and is_wanted(wanted_by, host))
+// How many puppies are in a full home, among the first `count` homes.
+spec fn in_full_homes(beds: [Bed], is_full: [Bool], count: Int) -> Int {
+  beds.count(bed => bed.host is some(host) and host < count and is_in_full_home(bed, is_full))
 }
 
-proof fn wanted_hosts_take_no_more(other: [Bed], beds: [Bed], wanted_by: [Size?], count: Int) {
-  require count >= 0
+spec fn host_at(beds: [Bed], at: Int) -> HostId? { (try beds.get(at)).host }
+
+// The puppies that have beds anywhere else.
+spec fn in_other_homes(beds: [Bed], is_full: [Bool]) -> [Int] {
+  range_list(0, beds.size).filter(at => {
+    beds.get(at) is some(bed) and bed.host is not none and not is_in_full_home(bed, is_full)
+  })
+}
+
+proof fn count_both_kinds_of_home(beds: [Bed], is_full: [Bool]) {
+  claim covered_count(beds)
+    == in_full_homes(beds, is_full, is_full.size) + in_other_homes(beds, is_full).size
+
+  prove in_other_homes(beds, is_full).size
+    == beds.count(bed => bed.host is not none and not is_in_full_home(bed, is_full))
+}
+
+proof fn full_homes_take_no_more(other: [Bed], beds: [Bed], is_full: [Bool], count: Int) {
+  require 0 <= count <= is_full.size
   require every host in 0..count {
-    if is_wanted(wanted_by, host) { guest_count(other, host) <= guest_count(beds, host) }
+    if is_full[host] { guest_count(other, host) <= guest_count(beds, host) }
   }
 
-  claim with_wanted_hosts(other, wanted_by, count) <= with_wanted_hosts(beds, wanted_by, count)
+  claim in_full_homes(other, is_full, count) <= in_full_homes(beds, is_full, count)
 
   if count > 0 {
-    wanted_hosts_take_no_more(other, beds, wanted_by, count - 1)
-    one_more_host(other, wanted_by, count - 1)
+    full_homes_take_no_more(other, beds, is_full, count - 1)
+    one_more_home(other, is_full, count - 1)
+    one_more_home(beds, is_full, count - 1)
   }
 }
 
-proof fn one_more_host(beds: [Bed], wanted_by: [Size?], host: Int) {
-  claim with_wanted_hosts(beds, wanted_by, host + 1)
-    == with_wanted_hosts(beds, wanted_by, host)
-      + if is_wanted(wanted_by, host) { guest_count(beds, host) } else { 0 }
+proof fn one_more_home(beds: [Bed], is_full: [Bool], host: Int) {
+  require 0 <= host < is_full.size
+  claim in_full_homes(beds, is_full, host + 1)
+    == in_full_homes(beds, is_full, host) + if is_full[host] { guest_count(beds, host) } else { 0 }
+}
+
+// A puppy that looked for a bed holds its litter's place in a home. Any other holds only its own.
+spec fn ChainSearch.place_held(
+  self,
+  beds: [Bed],
+  litter_of: [LitterId],
+  at: Int,
+  host: HostId?,
+) -> (HostId?, Int) {
+  if host_at(beds, at) is none or @is_pushed(at) {
+    (host, litter_of.get(at) else 0)
+  } else {
+    (none, at)
+  }
+}
+
+proof fn other_homes_take_no_more(
+  other: [Bed],
+  beds: [Bed],
+  litter_of: [LitterId],
+  search: ChainSearch,
+) {
+  require other.size == beds.size, litter_of.size == beds.size
+  require every a in 0..other.size {
+    every b in 0..a {
+      if other[a].host is not none and other[a].host == other[b].host {
+        litter_of[a] != litter_of[b]
+      }
+    }
+  }
+
+  require every at, bed in beds {
+    if is_in_full_home(bed, search.is_full) { search.is_pushed(at) }
+  }
+
+  require every at, bed in other {
+    if bed.host is not none
+        and not is_in_full_home(bed, search.is_full)
+        and (beds[at].host is none or search.is_pushed(at)) {
+      any guest in 0..beds.size {
+        beds[guest].host == bed.host
+          and litter_of[guest] == litter_of[at]
+          and search.is_pushed(guest)
+      }
+    }
+  }
+
+  claim in_other_homes(other, search.is_full).size <= in_other_homes(beds, search.is_full).size
+
+  pigeonhole(
+    in_other_homes(other, search.is_full),
+    at => search.place_held(beds, litter_of, at, host_at(other, at)),
+    in_other_homes(beds, search.is_full)
+      .map(at => search.place_held(beds, litter_of, at, host_at(beds, at))),
+  )
 }
