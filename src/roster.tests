@@ -47,6 +47,13 @@ test "a host can't be mistaken for an uncovered night" {
   expect complaint("Chen", "Uncovered Lane") == "accepted"
 }
 
+test "a character that can't be seen doesn't make a name different" {
+  expect complaint("Chen", "Baker\u{200e}") == "hosts: Baker\u{200e} is listed twice"
+  expect complaint("Chen", "UNCOVERED\u{200e}")
+    == "hosts: UNCOVERED is kept for nights with no host"
+  expect complaint("Chen", "\u{200e}") == `"hosts[1].name": can't be blank`
+}
+
 test "a mistake in keep_apart is refused" {
   expect complaint(`["Cleo",`, `["Clio",`) == "keep_apart: there's no puppy named Clio"
   expect complaint(`["Cleo",`, `["Bess",`) == "keep_apart: Bess is listed twice"
