@@ -54,6 +54,42 @@ test "a character that can't be seen doesn't make a name different" {
   expect complaint("Chen", "\u{200e}") == `"hosts[1].name": can't be blank`
 }
 
+// A piece of a name, with what a reader of the report makes of it.
+table Piece        | typed: Str | seen: Str {
+  letter           | "a"        | "a"
+  capital          | "A"        | "a"
+  accented         | "\u{e1}"   | "\u{e1}"
+  combined         | "a\u{301}" | "\u{e1}"
+  space            | " "        | " "
+  no_break_space   | "\u{a0}"   | " "
+  tab              | "\t"       | " "
+  escape           | "\u{1b}"   | " "
+  replacement      | "\u{fffd}" | " "
+  direction_mark   | "\u{200e}" | ""
+  zero_width_space | "\u{200b}" | ""
+  soft_hyphen      | "\u{ad}"   | ""
+}
+
+type Pieces = List<Piece> where it.size <= 4
+
+fn seen_words(name: [Piece]) -> List<Text> {
+  name.map(piece => piece.seen).join("").words().map(word => "{word}")
+}
+
+test "two hosts are accepted just if a reader can tell them apart" (start: Pieces, end: Pieces) {
+  a = start + [each(Piece.all)] + end
+  b = start + [each(Piece.all)] + end
+  roster = valid
+    .replace(`"Baker"`, json.encode(a.map(piece => piece.typed).join("")))
+    .replace(`"Chen"`, json.encode(b.map(piece => piece.typed).join("")))
+
+  if seen_words(a).is_empty() or seen_words(b).is_empty() or seen_words(a) == seen_words(b) {
+    expect Roster.parse(roster) fails InvalidRoster { .. }
+  } else {
+    expect Roster.parse(roster).hosts.size == 2
+  }
+}
+
 test "a mistake in keep_apart is refused" {
   expect complaint(`["Cleo",`, `["Clio",`) == "keep_apart: there's no puppy named Clio"
   expect complaint(`["Cleo",`, `["Bess",`) == "keep_apart: Bess is listed twice"
