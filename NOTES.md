@@ -21,7 +21,8 @@
 ## Other rules
 - A puppy's `away` entries that overlap, or have no night at home between them, are one absence.
 - Keeping apart is judged by nights, so one puppy may arrive on the day that the other leaves.
-- Two puppies, or two hosts, can't have names that differ only in case or in spaces at their ends.
+- Two puppies, or two hosts, can't have names that differ only in case, spacing, invisible characters
+  or how an accent was typed. A control character counts as a space, and a name has to show something.
 - A host can't be named UNCOVERED, in any case, since its stays would read as uncovered nights.
 - A `keep_apart` group needs two or more puppies, each spelled just as it is in `puppies`.
 - A roster is refused if it has an unknown field, a puppy that's away before its birth, or the year 0.

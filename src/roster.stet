@@ -8,7 +8,7 @@ import ./nights { Dates }
 pub type PuppyId = Size
 pub type HostId = Size
 
-pub type Name = Text where not it.is_blank(), "can't be blank"
+pub type Name = Text where not as_read(it).is_empty(), "can't be blank"
 pub type HoursPerDay = Int where 0 <= it <= 24
 pub type Limit = Int where it >= 0
 pub type Company = cats | dogs | small_pets | small_children
@@ -77,10 +77,22 @@ fn check_dates(roster: Roster) {
   }
 }
 
+// What a reader of the report can tell of a name: its words, without case or invisible characters.
+// The report prints every control character as U+FFFD, so those only separate words.
+fn as_read(name: Str) -> Text {
+  var visible = ""
+  for char in name.chars {
+    if unicode.is_default_ignorable(char) { continue }
+    visible.push_char(if char.is_unsafe_to_print() or char == '\u{fffd}' { ' ' } else { char })
+  }
+
+  unicode.name_key(unicode.words(visible).join(" "))
+}
+
 fn check_distinct(list_name: Str, names: [Name]) {
   var seen = Set<Text>()
   for name in names {
-    if not seen.add(unicode.name_key(name)) {
+    if not seen.add(as_read(name)) {
       fail InvalidRoster { message: "{list_name}: {name} is listed twice" }
     }
   }
@@ -88,7 +100,7 @@ fn check_distinct(list_name: Str, names: [Name]) {
 
 fn check_host_names(names: [Name]) {
   check_distinct("hosts", names)
-  if names.any(name => unicode.name_key(name) == unicode.name_key(uncovered_flag)) {
+  if names.any(name => as_read(name) == as_read(uncovered_flag)) {
     fail InvalidRoster { message: "hosts: {uncovered_flag} is kept for nights with no host" }
   }
 }
