@@ -106,3 +106,8 @@ test "impossible dates and numbers are refused" {
   expect complaint(`"hours_alone": 2`, `"hours_alone": 25`).contains("hosts[0].hours_alone")
   expect complaint("cats", "cat").contains("puppies[1].cannot_live_with[0]")
 }
+
+test "a holiday of centuries is refused" {
+  expect complaint("2027-07-08", each("2207-07-08", "9999-12-31"))
+    == "puppies: Alfie is away for more than ten years from 2027-07-05"
+}
