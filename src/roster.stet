@@ -47,6 +47,15 @@ pub const uncovered_flag = "UNCOVERED"
 pub data InvalidRoster { message: Text }
 
 pub fn Roster.parse(source: [u8]) -> Roster {
+  // Planning takes time and memory for every night away, so no entry may ask for over ten years.
+  claim if succeeds {
+    every puppy in result.puppies {
+      every dates in puppy.away {
+        dates.last_night.day_number() - dates.first_night.day_number() < 3653
+      }
+    }
+  }
+
   // Unknown fields are refused, or a misspelled keep_apart would silently be dropped.
   roster = json.decode_strict<Roster>(source) catch e { fail InvalidRoster { message: "{e}" } }
 
