@@ -8,6 +8,9 @@
 - **What is a handover?** We count each change of place during an absence. An uncovered stretch is a
   place too, since someone will have to take the puppy, so a gap never hides a handover. The raiser's
   own drop-off and pick-up are the same in every plan, and aren't counted.
+- **How long may a holiday be?** We refuse an `away` entry of over ten years (3,653 nights), since a
+  mistyped year would otherwise take minutes or hours to plan. A real limit, such as three months,
+  would catch more such slips. A host's `free` dates have no limit.
 
 ## Rules that must always hold
 1. Each night that a puppy is away, it has exactly one host or is flagged as uncovered.

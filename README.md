@@ -51,7 +51,8 @@ It's a JSON file like [examples/july.json](examples/july.json). Fields in bracke
 | [`keep_apart`] | a list of puppies' names, no two of which may share a home |
 
 `away` and `free` are lists of `first_night` and `last_night`, both included. `cannot_live_with` and
-`lives_with` list any of `cats`, `dogs`, `small_pets` and `small_children`.
+`lives_with` list any of `cats`, `dogs`, `small_pets` and `small_children`. An `away` entry may last
+for at most ten years.
 
 A household suits a puppy if it has nothing that the puppy can't live with, has a fenced garden if one
 is needed, and leaves it alone for at most 4 hours, or 2 if it's under 26 weeks old when the absence
@@ -71,6 +72,7 @@ A year for 1,200 puppies takes a second or two with 600 hosts, and up to a minut
 Here "suitable" means passed by the old module, and the roster is what was read from the file.
 
 **Proved**
+- No roster is accepted with an `away` entry of over ten years (src/roster.stet).
 - Planning starts from just what the roster says. Joining a puppy's dates into absences never loses,
   adds or repeats a night. Each absence has the right puppy, keep-apart list and suitable hosts, and
   each home has its own limit and free nights (src/roster.stet, src/problem.stet).

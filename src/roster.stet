@@ -44,6 +44,9 @@ pub data Trip { puppy: PuppyId, dates: Dates }
 // What the report has in place of a host's name on a night with no host.
 pub const uncovered_flag = "UNCOVERED"
 
+// No dog is a puppy for this long, so a longer holiday has a mistyped year.
+const nights_in_ten_years = 3653
+
 pub data InvalidRoster { message: Text }
 
 pub fn Roster.parse(source: [u8]) -> Roster {
@@ -76,6 +79,14 @@ fn check_dates(roster: Roster) {
 
     if puppy.away.any(dates => dates.first_night < puppy.born) {
       fail InvalidRoster { message: "puppies: {puppy.name} is away before being born" }
+    }
+
+    for dates in puppy.away {
+      if dates.span().night_count() > nights_in_ten_years {
+        fail InvalidRoster {
+          message: "puppies: {puppy.name} is away for more than ten years from {dates.first_night}",
+        }
+      }
     }
   }
 

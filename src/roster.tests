@@ -111,3 +111,8 @@ test "a holiday of centuries is refused" {
   expect complaint("2027-07-08", each("2207-07-08", "9999-12-31"))
     == "puppies: Alfie is away for more than ten years from 2027-07-05"
 }
+
+test "a holiday may last for ten years, and no longer" {
+  expect complaint("2027-07-08", "2037-07-04") == "accepted"
+  expect complaint("2027-07-08", "2037-07-05").contains("more than ten years")
+}
