@@ -4,7 +4,9 @@
 - **The old Python module wasn't supplied.** The spec says that it's "built first", so it's written
   here, as legacy/boarding.py. Its suitability rules are our guess at a school's, and need confirming.
 - **Whose uncovered nights mustn't grow?** We take the total over all puppies. When beds run short,
-  the puppy that goes without may not be the one that the old method left out.
+  the puppy that goes without may not be the one that the old method left out. With one bed,
+  Alfie away for nights 1 to 3 and Bess for 1 to 7, Bess gets all seven and Alfie none, to save a
+  handover. The old method covers Alfie. Sharing out the gaps would cost handovers.
 - **What is a handover?** We count each change of place during an absence. An uncovered stretch is a
   place too, since someone will have to take the puppy, so a gap never hides a handover. The raiser's
   own drop-off and pick-up are the same in every plan, and aren't counted.

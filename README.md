@@ -38,8 +38,8 @@ No plan can cover more nights with these hosts.
 A handover is a change of place during an absence, even into or out of an uncovered stretch.
 
 It exits with 0 if it printed the plans, even with uncovered nights, 1 for a mistake in the roster, 2
-for a wrong command line or an unreadable file, and 3 if the old module's plan broke a rule or the
-output was lost.
+for a wrong command line, an unreadable file or a missing main.foreign, and 3 if the old module's plan
+broke a rule or the output was lost. Any other fault in the Python is a panic, which exits with 101.
 
 ## The roster
 It's a JSON file like [examples/july.json](examples/july.json). Fields in brackets are optional.
@@ -104,4 +104,4 @@ Here "suitable" means passed by the old module, and the roster is what was read 
   young puppies, and with a maximum flow for up to six litters of ten. If `keep_apart` groups overlap,
   the search can give up, even on 15 puppies, and the report says so.
 - That handovers are few. They aren't always the fewest possible, but over 100 small schools their total
-  is within 1% of that.
+  is within 1% of that. A large school with no beds to spare can get several where none are needed.
