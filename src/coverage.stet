@@ -196,9 +196,7 @@ fn ChainSearch.push_out(edit self, guests: [Size], pusher: Size) {
   proved require every guest in guests { guest < @pushed_by.size }
   claim @has_pushed(old self, guests, pusher)
 
-  for done, guest in guests {
-    invariant @has_pushed(old self, guests[..done], pusher)
-
+  for guest in guests {
     if @pushed_by[guest] is not none { continue }
     @pushed_by[guest] = pusher
     @queue.push_back(guest)
@@ -225,7 +223,6 @@ fn Branch.move_into(
   var mover: Size? = last, vacant: HostId? = spare
   while mover is some(at) {
     invariant are_for_same_puppies(@beds, old @beds) and are_suited(problem, @beds, pushed_by)
-    invariant are_moved_suitably(problem, @beds, old @beds)
     invariant if mover is some(next) { could_have(problem, @beds, next, vacant) }
     invariant every other: HostId {
       guest_count(@beds, other) + Int(vacant == other)

@@ -172,7 +172,6 @@ proof fn full_homes_take_no_more(other: [Bed], beds: [Bed], is_full: [Bool], cou
   if count > 0 {
     full_homes_take_no_more(other, beds, is_full, count - 1)
     one_more_home(other, is_full, count - 1)
-    one_more_home(beds, is_full, count - 1)
   }
 }
 
