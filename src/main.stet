@@ -1,4 +1,4 @@
-// holiday-cover ROSTER
+// holiday-cover ROSTER [--stays]
 import cli
 import io
 import system
@@ -12,17 +12,20 @@ import ./roster { InvalidRoster, Roster }
 // Finds temporary homes for guide dog puppies, with few handovers.
 data Options {
   roster_file: cli.File,  // a JSON file of puppies and hosts
+  stays: Bool,            // print the whole-stay plan's stays as JSON, instead of the report
 }
 
 Options is cli.Cli { roster_file as "ROSTER" }
 
 data OldPlanBrokeRules {}
 
-fn plan_and_report(school: Roster) -> Text {
+fn plan_and_report(school: Roster, only_stays: Bool) -> Text {
   to_solve = Problem.from_roster(school)
   old_routes = OldModule.place_night_by_night(school, school.trips())
   night_by_night = Plan.checked(to_solve, old_routes) else fail OldPlanBrokeRules {}
-  report.comparison(school, night_by_night, planner.plan_whole_stays(night_by_night))
+  whole_stays = planner.plan_whole_stays(night_by_night)
+  if only_stays { return report.saved_stays(school, whole_stays.plan) }
+  report.comparison(school, night_by_night, whole_stays)
 }
 
 fn report_error(exit_code: u8, message: Str) -> u8 {
@@ -33,7 +36,7 @@ fn main() -> u8 {
   options = cli.read<Options>("holiday-cover") catch e { return cli.report(e) }
   source = io.read(options.roster_file.path()) catch e { return report_error(2, "{e}") }
   school = Roster.parse(source) catch e { return report_error(1, e.message) }
-  output = plan_and_report(school) catch OldPlanBrokeRules(_) {
+  output = plan_and_report(school, options.stays) catch OldPlanBrokeRules(_) {
     return report_error(3, "the old module's plan breaks a rule, so nothing was planned")
   }
 

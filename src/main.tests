@@ -10,9 +10,10 @@ with Env = FakeEnv.new(),
   Log = FakeLog.new(),
   Stdout, Console = FakeStdout.new()
 
-fn run_on(contents: Str) -> u8 {
+fn run_on(contents: Str, options: [Text] = []) -> u8 {
   io.save("roster.json", contents)
   Env.arguments = ["roster.json"]
+  Env.arguments.extend(options)
   main()
 }
 
@@ -117,4 +118,24 @@ test "a missing file is reported" {
 test "a plan from Python that overfills a home is never printed" {
   OldModule.place_night_by_night.answer_next([[0], [0]])
   expect run_on(json.encode(sketch(["x", "x"], ["1"]))) == 3 and Stdout.out == ""
+}
+
+test "stays are saved in the report's order, without uncovered stretches" {
+  var school = sketch(["...xxxxxx", "xxx........xx"], ["11111", ".....11", ".......111111"])
+  school.puppies[0].cannot_live_with = [:cats]
+  school.hosts[1].name = `Jo "JJ" Chen`
+  school.hosts[2].lives_with = [:cats]
+  expect run_on(json.encode(school), ["--stays"]) == 0
+  expect Stdout.out.lines() == [
+    "[",
+    `{"puppy":"puppy 1","host":"host 0","first_night":"2027-07-01","last_night":"2027-07-03"},`,
+    `{"puppy":"puppy 0","host":"host 0","first_night":"2027-07-04","last_night":"2027-07-05"},`,
+    `{"puppy":"puppy 0","host":"Jo \"JJ\" Chen","first_night":"2027-07-06","last_night":"2027-07-07"},`,
+    `{"puppy":"puppy 1","host":"host 2","first_night":"2027-07-12","last_night":"2027-07-13"}`,
+    "]",
+  ]
+}
+
+test "with no stays to save, each bracket still has its own line" {
+  expect run_on(json.encode(sketch(["xx"], [])), ["--stays"]) == 0 and Stdout.out == "[\n]\n"
 }

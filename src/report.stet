@@ -1,5 +1,6 @@
-// Lays out plans for people to read.
+// Lays out plans for people to read, or to save.
 import unicode
+import ./agreed { Entry }
 import ./plan { Plan, Stay }
 import ./planner { Outcome }
 import ./roster { Roster, uncovered_flag }
@@ -69,4 +70,25 @@ fn itinerary(school: Roster, chosen: Plan) -> Text {
 
 fn host_name(school: Roster, stay: Stay) -> Text {
   if stay.host is some(host) { school.hosts[host].name } else { uncovered_flag }
+}
+
+// The stays in the itinerary's order, as a file of agreed stays.
+pub fn saved_stays(school: Roster, chosen: Plan) -> Text {
+  proved require chosen.problem.describes(school)
+
+  var entries = List<Entry>()
+  for id, absence in chosen.problem.absences {
+    for stay in plan.stays(absence.span, chosen.routes[id]) {
+      host = stay.host else continue
+      dates = stay.span.dates()
+      entries.push(Entry {
+        puppy: school.puppies[absence.puppy].name,
+        host: school.hosts[host].name,
+        first_night: dates.first_night,
+        last_night: dates.last_night,
+      })
+    }
+  }
+
+  agreed.file_text(entries)
 }
