@@ -1,13 +1,54 @@
 // The file of stays that families have agreed to.
 import json { Json }
 import time { Date }
-import ./roster { Name }
+import ./nights { Span }
+import ./roster { Name, as_read, nights_in_ten_years }
 
 // One stay. The roster may have changed since, so it needn't have these names or nights.
 pub data Entry { puppy: Name, host: Name, first_night: Date, last_night: Date }
   where first_night.day_number() <= last_night.day_number(), "last_night is before first_night"
 
 pub Entry is Json
+
+pub fn Entry.span(self) -> Span {
+  Span { first: @first_night.day_number(), last: @last_night.day_number() }
+}
+
+pub data InvalidStays { message: Text }
+
+pub fn parse(source: [u8]) -> List<Entry> {
+  claim if succeeds {
+    every entry in result {
+      entry.last_night.day_number() - entry.first_night.day_number() < 3653
+    }
+  }
+
+  entries = json.decode_strict<List<Entry>>(source) catch e { fail InvalidStays { message: "{e}" } }
+  for entry in entries {
+    if entry.span().night_count() > nights_in_ten_years {
+      fail InvalidStays {
+        message: "{entry.puppy} has a stay of more than ten years from {entry.first_night}",
+      }
+    }
+  }
+
+  check_no_night_repeats(entries)
+  entries
+}
+
+fn check_no_night_repeats(entries: [Entry]) {
+  var by_puppy = Map<Text, List<Span>>()
+  for entry in entries {
+    span = entry.span()
+    edit earlier = by_puppy.get_or_insert(as_read(entry.puppy), [])
+    if earlier.first_where(other => other.overlaps(span)) is some(other) {
+      night = Date.from_day_number(max(span.first, other.first))
+      fail InvalidStays { message: "{entry.puppy} has two entries for the night of {night}" }
+    }
+
+    earlier.push(span)
+  }
+}
 
 // Each entry has its own line, so that the file is easy to edit and compare.
 pub fn file_text(entries: [Entry]) -> Text {

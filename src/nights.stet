@@ -33,6 +33,8 @@ pub fn Span.night_count(self) -> Size { @last - @first + 1 }
 
 pub fn Span.has(self, night: Int) -> Bool { @first <= night <= @last }
 
+pub fn Span.overlaps(self, other: Span) -> Bool { @first <= other.last and other.first <= @last }
+
 // Joins the spans that overlap or follow straight on from each other, and puts them in order.
 pub fn merged(spans: [Span]) -> List<Span> {
   // No night is lost or made up, and none is in two spans.

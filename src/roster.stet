@@ -45,7 +45,7 @@ pub data Trip { puppy: PuppyId, dates: Dates }
 pub const uncovered_flag = "UNCOVERED"
 
 // No dog is a puppy for this long, so a longer holiday has a mistyped year.
-const nights_in_ten_years = 3653
+pub const nights_in_ten_years = 3653
 
 pub data InvalidRoster { message: Text }
 
@@ -99,7 +99,7 @@ fn check_dates(roster: Roster) {
 
 // What a reader of the report can tell of a name: its words, without case or invisible characters.
 // The report prints every control character as U+FFFD, so those only separate words.
-fn as_read(name: Str) -> Text {
+pub fn as_read(name: Str) -> Text {
   var visible = ""
   for char in name.chars {
     if unicode.is_default_ignorable(char) { continue }
