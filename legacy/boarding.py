@@ -54,12 +54,15 @@ def is_suitable(household, absence):
     )
 
 
-def place_night_by_night(absences, households, keep_apart):
+def place_night_by_night(absences, households, keep_apart, standing=()):
     """Returns a list for each absence, which has a Household or None for each of its nights.
 
     A puppy stays where it slept last night if it can, and otherwise takes the first bed on the
     list. Nothing looks ahead, and no puppy is moved to make room for another. `keep_apart` has
     groups of puppies' names, and no two in a group may share a home.
+
+    `standing` is laid out like the result, and has the beds that families have agreed to. The
+    caller has checked that they fit. Each night they're taken before any other.
     """
     apart_from = defaultdict(set)
     for group in keep_apart:
@@ -70,6 +73,12 @@ def place_night_by_night(absences, households, keep_apart):
     for index, absence in enumerate(absences):
         for night in absence.nights():
             away[night].append(index)
+
+    agreed = defaultdict(dict)
+    for index, homes in enumerate(standing):
+        for offset, home in enumerate(homes):
+            if home is not None:
+                agreed[absences[index].first_night + timedelta(days=offset)][index] = home
 
     suitable = [[home for home in households if is_suitable(home, absence)] for absence in absences]
     beds = [[] for _ in absences]
@@ -86,8 +95,15 @@ def place_night_by_night(absences, households, keep_apart):
                     return True
             return False
 
+        agreed_tonight = agreed[night]
+        for index, home in agreed_tonight.items():
+            guests[home.name].add(absences[index].puppy.name)
+            beds[index].append(home)
+
         waiting = []
         for index in away[night]:
+            if index in agreed_tonight:
+                continue
             last_home = beds[index][-1] if beds[index] else None
             if last_home is None or not take_first_bed(index, [last_home]):
                 waiting.append(index)

@@ -22,9 +22,11 @@ def home(name="Baker", first=1, last=31, limit=1, **details):
     return Household(name, limit, ((july(first), july(last)),), **details)
 
 
-def place(absences, homes, keep_apart=()):
+def place(absences, homes, keep_apart=(), standing=()):
     """Gives each absence as a word, with its host's initial or a dash for each night."""
-    plan = place_night_by_night(absences, homes, keep_apart)
+    by_initial = {each.name[0]: each for each in homes}
+    agreed = [[by_initial.get(initial) for initial in word] for word in standing]
+    plan = place_night_by_night(absences, homes, keep_apart, agreed)
     return ["".join(bed.name[0] if bed else "-" for bed in beds) for beds in plan]
 
 
@@ -58,6 +60,14 @@ class Placement(unittest.TestCase):
     def test_a_home_is_shared_up_to_its_limit_by_puppies_that_may_meet(self):
         absences = [away(name) for name in ["Alfie", "Bess", "Cleo", "Digby"]]
         self.assertEqual(place(absences, [home(limit=2)], [["Bess", "Alfie"]]), ["B", "-", "B", "-"])
+
+    def test_an_agreed_bed_comes_before_last_nights(self):
+        absences = [away("Alfie", 1, 4), away("Bess", 3, 3)]
+        self.assertEqual(place(absences, [home()], standing=["----", "B"]), ["BB-B", "B"])
+        self.assertEqual(place(absences, [home(limit=2)], [["Alfie", "Bess"]], ["----", "B"]), ["BB-B", "B"])
+
+    def test_an_agreed_bed_counts_as_last_nights(self):
+        self.assertEqual(place([away(last=4)], [home(), home("Chen")], standing=["-C--"]), ["BCCC"])
 
 
 unittest.main()
