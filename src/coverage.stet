@@ -8,7 +8,7 @@ part proofs/coverage
 
 import ./litters { LitterId, are_litters, find_litters }
 import ./one_night {
-  Bed, are_for_same_puppies, are_within_limits, covered_count, is_fullest_on, guest_count,
+  Bed, is_rearrangement, are_within_limits, covered_count, is_fullest_on, guest_count,
   have_no_clash, limits_on, obeys_rules_on, suits,
 }
 import ./nights { Night }
@@ -29,7 +29,7 @@ type ChainSearch {
 }
 
 // `start` has a Bed for every puppy that's away. It's returned as it is unless more puppies can be
-// covered.
+// covered, and its standing beds never change.
 pub fn fullest(
   problem: Problem,
   night: Night,
@@ -37,25 +37,25 @@ pub fn fullest(
   max_tries: Size = 5000,
 ) -> Arrangement {
   proved require obeys_rules_on(problem, night, start)
-  claim are_for_same_puppies(result.beds, start) and obeys_rules_on(problem, night, result.beds)
+  claim is_rearrangement(result.beds, start) and obeys_rules_on(problem, night, result.beds)
   claim covered_count(result.beds) >= covered_count(start)
   claim if result.is_best { is_fullest_on(problem, night, result.beds) }
 
   limits = problem.homes.map(home => home.limit_on(night))
   litter_of = find_litters(problem, start)
   var best = copy start
-  var branches: List<Branch> = [Branch { beds: start }]
+  var branches: List<Branch> = [first_branch(problem, start)]
   prove limits == limits_on(problem, night)
   for _ in 0..max_tries {
-    invariant are_for_same_puppies(best, start) and obeys_rules_on(problem, night, best)
+    invariant is_rearrangement(best, start) and obeys_rules_on(problem, night, best)
     invariant every branch in branches {
-      are_for_same_puppies(branch.beds, start) and are_within_limits(problem, limits, branch.beds)
+      is_rearrangement(branch.beds, start) and are_within_limits(problem, limits, branch.beds)
     }
 
     // Any arrangement that beats the best so far is in a branch that's still to be tried.
     invariant covered_count(best) >= covered_count(start)
     invariant every other: List<Bed> {
-      if are_for_same_puppies(other, start) and obeys_rules_on(problem, night, other) {
+      if is_rearrangement(other, start) and obeys_rules_on(problem, night, other) {
         covered_count(other) <= covered_count(best) or branches.any(branch => branch.allows(other))
       }
     }
@@ -64,7 +64,7 @@ pub fn fullest(
     spec bans = branch.bans
     while branch.cover_one_more(problem, limits, litter_of) {
       invariant branch.bans == bans
-      invariant are_for_same_puppies(branch.beds, start)
+      invariant is_rearrangement(branch.beds, start)
         and are_within_limits(problem, limits, branch.beds)
     }
 
@@ -80,6 +80,29 @@ pub fn fullest(
   }
 
   Arrangement { beds: best, is_best: branches.is_empty() }
+}
+
+// Bans every puppy from the homes where one that it must part from has a standing bed. So no clash
+// involves a standing bed, which branching couldn't take away.
+fn first_branch(problem: Problem, start: [Bed]) -> Branch {
+  proved require every bed in start { bed.absence < problem.absences.size }
+  claim result.beds == start
+  claim every other: List<Bed> {
+    if is_rearrangement(other, start) and have_no_clash(problem, other) { result.allows(other) }
+  }
+
+  var bans = List<(AbsenceId, HostId)>()
+  for standing in start {
+    if not standing.is_standing { continue }
+    host = standing.host else continue
+    for bed in start {
+      if not bed.is_standing and problem.must_part(standing.absence, bed.absence) {
+        bans.push((bed.absence, host))
+      }
+    }
+  }
+
+  Branch { beds: start, bans }
 }
 
 fn covered(beds: [Bed]) -> Size { beds.count(bed => bed.host is not none) }
@@ -101,12 +124,12 @@ fn first_clash(problem: Problem, beds: [Bed]) -> (AbsenceId, HostId)? {
 }
 
 fn Branch.with_bans(take self, host: HostId, is_banned: fn(AbsenceId) -> Bool) -> Branch {
-  claim are_for_same_puppies(result.beds, old @beds)
+  claim is_rearrangement(result.beds, old @beds)
   claim every at, bed in result.beds { bed.host is none or bed.host == (old @beds)[at].host }
   claim every ban in result.bans { (old @bans).has(ban) or (ban.1 == host and is_banned(ban.0)) }
 
   for edit bed in @beds {
-    if not is_banned(bed.absence) { continue }
+    if bed.is_standing or not is_banned(bed.absence) { continue }
     @bans.push((bed.absence, host))
     if bed.host == host { bed.host = none }
   }
@@ -124,7 +147,7 @@ fn Branch.cover_one_more(
 ) -> Bool {
   proved require limits.size == problem.homes.size and are_within_limits(problem, limits, @beds)
   proved require are_litters(problem, @beds, litter_of)
-  claim are_for_same_puppies(@beds, old @beds) and are_within_limits(problem, limits, @beds)
+  claim is_rearrangement(@beds, old @beds) and are_within_limits(problem, limits, @beds)
   claim @bans == old @bans
   claim result or @is_full(problem, limits)
 
@@ -160,6 +183,8 @@ fn Branch.cover_one_more(
         @has_tried_all(problem, limits, litter_of, search, other)
       }
     }
+
+    if @beds[at].is_standing { continue }
 
     absence = @beds[at].absence
     hosts = problem.absences[absence].suitable_hosts
@@ -213,7 +238,7 @@ fn Branch.move_into(
 ) {
   proved require last < @beds.size and suits(problem, @beds[last].absence, spare)
   proved require are_suited(problem, @beds, pushed_by)
-  claim are_for_same_puppies(@beds, old @beds) and @bans == old @bans
+  claim is_rearrangement(@beds, old @beds) and @bans == old @bans
   claim every host: HostId {
     guest_count(@beds, host) <= guest_count(old @beds, host) + Int(host == spare)
   }
@@ -222,7 +247,7 @@ fn Branch.move_into(
 
   var mover: Size? = last, vacant: HostId? = spare
   while mover is some(at) {
-    invariant are_for_same_puppies(@beds, old @beds) and are_suited(problem, @beds, pushed_by)
+    invariant is_rearrangement(@beds, old @beds) and are_suited(problem, @beds, pushed_by)
     invariant if mover is some(next) { could_have(problem, @beds, next, vacant) }
     invariant every other: HostId {
       guest_count(@beds, other) + Int(vacant == other)

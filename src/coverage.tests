@@ -44,3 +44,24 @@ test "a search that's cut short says so, and still keeps puppies apart" {
   expect not found.is_best
   expect rules.is_valid(to_solve, found.beds.map(bed => [bed.host]))
 }
+
+// The first puppy has a standing bed with the first host, and the rest start with none.
+fn arranged_around_first(school: Roster) -> List<HostId?> {
+  var start = List.filled_by(school.puppies.size, absence => Bed { absence, host: none })
+  start[0] = Bed { absence: 0, host: 0, is_standing: true }
+  found = fullest(Problem.from_roster(school), first_night.day_number(), start)
+  expect found.is_best
+  found.beds.map(bed => bed.host)
+}
+
+test "a standing puppy doesn't make way for two that can share" {
+  school = sketch(["x", "x", "x"], ["2"], keep_apart: [(0, 1), (0, 2)])
+  expect arranged_around_first(school) == [0, none, none]
+}
+
+test "a standing puppy isn't moved, even to a spare bed" {
+  var school = sketch(["x", "x"], ["1", "1"])
+  school.puppies[1].cannot_live_with = [:cats]
+  school.hosts[1].lives_with = [:cats]
+  expect arranged_around_first(school) == [0, none]
+}

@@ -4,7 +4,8 @@ import ./problem { AbsenceId, Problem }
 import ./roster { HostId }
 import ./rules { Route, accounts_for_every_night, host_on, obeys_rules }
 
-pub data Bed { absence: AbsenceId, host: HostId? }
+// A standing bed was agreed with its host, so its puppy can't be moved.
+pub data Bed { absence: AbsenceId, host: HostId?, is_standing: Bool = false }
 
 // The rules of a plan, for one night.
 pub spec fn obeys_rules_on(problem: Problem, night: Int, beds: [Bed]) -> Bool {
@@ -39,16 +40,21 @@ pub spec fn have_no_clash(problem: Problem, beds: [Bed]) -> Bool {
   }
 }
 
-pub spec fn are_for_same_puppies(a: [Bed], b: [Bed]) -> Bool {
-  a.size == b.size and every at in 0..a.size { a[at].absence == b[at].absence }
+// Both have the same puppies, and the same standing beds.
+pub spec fn is_rearrangement(a: [Bed], b: [Bed]) -> Bool {
+  a.size == b.size and every at in 0..a.size {
+    a[at].absence == b[at].absence
+      and a[at].is_standing == b[at].is_standing
+      and if b[at].is_standing { a[at].host == b[at].host }
+  }
 }
 
 pub spec fn covered_count(beds: [Bed]) -> Int { beds.count(bed => bed.host is not none) }
 
-// No arrangement of the same puppies that obeys the rules covers more of them.
+// No rearrangement that obeys the rules covers more puppies.
 pub spec fn is_fullest_on(problem: Problem, night: Int, beds: [Bed]) -> Bool {
   every other: List<Bed> {
-    if are_for_same_puppies(other, beds) and obeys_rules_on(problem, night, other) {
+    if is_rearrangement(other, beds) and obeys_rules_on(problem, night, other) {
       covered_count(other) <= covered_count(beds)
     }
   }

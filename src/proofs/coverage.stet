@@ -10,7 +10,7 @@ spec fn Branch.allows(self, beds: [Bed]) -> Bool {
 // No arrangement that obeys the rules and the bans covers more puppies.
 spec fn Branch.is_full(self, problem: Problem, limits: [Limit]) -> Bool {
   every other: List<Bed> {
-    if are_for_same_puppies(other, @beds)
+    if is_rearrangement(other, @beds)
         and are_within_limits(problem, limits, other)
         and have_no_clash(problem, other)
         and @allows(other) {
@@ -20,7 +20,9 @@ spec fn Branch.is_full(self, problem: Problem, limits: [Limit]) -> Bool {
 }
 
 spec fn could_have(problem: Problem, beds: [Bed], at: Size, place: HostId?) -> Bool {
-  at < beds.size and if place is some(host) { suits(problem, beds[at].absence, host) }
+  at < beds.size
+    and not beds[at].is_standing
+    and if place is some(host) { suits(problem, beds[at].absence, host) }
 }
 
 // Each bed suits the puppy that pushes for it.
@@ -102,7 +104,8 @@ spec fn Branch.has_tried_all(
 ) -> Bool {
   bed = @beds.get(at) else return false
   absence = problem.absences.get(bed.absence) else return false
-  every host in absence.suitable_hosts { @has_tried(limits, litter_of, search, at, host) }
+  bed.is_standing
+    or every host in absence.suitable_hosts { @has_tried(limits, litter_of, search, at, host) }
 }
 
 // The full homes can take no more. Anywhere else, a puppy that looked for a bed can only replace a
@@ -125,7 +128,7 @@ proof fn no_chain_means_full(
   claim branch.is_full(problem, limits)
 
   prove every other: List<Bed> {
-    if are_for_same_puppies(other, branch.beds)
+    if is_rearrangement(other, branch.beds)
         and are_within_limits(problem, limits, other)
         and have_no_clash(problem, other)
         and branch.allows(other) {
