@@ -1,8 +1,8 @@
 // A plan that's being worked on. It's kept both by absence and by night, for quick lookups.
-import ./moves { are_rivals, could_take, is_uncovered }
+import ./moves { are_rivals, could_take, stands }
 import ./nights { Night }
 import ./path { Vacancy }
-import ./problem { Absence, AbsenceId, Problem }
+import ./problem { AbsenceId, Problem, uncovered_route }
 import ./roster { HostId, Limit }
 import ./rules { Route, accounts_for_every_night, host_on }
 
@@ -38,19 +38,20 @@ pub spec fn has_known_hosts(problem: Problem, route: Route) -> Bool {
   }
 }
 
-// Every night starts uncovered.
-pub fn Board.new(problem: Problem) -> Board {
-  claim result.problem == problem and every route in result.routes { is_uncovered(route) }
+pub fn Board.new(problem: Problem, routes: [Route]) -> Board {
+  proved require accounts_for_every_night(problem, routes)
+  proved require every route in routes { has_known_hosts(problem, route) }
+  claim result.problem == problem and result.routes == routes
 
   var rooms = Map<Night, List<Room>>()
   for night, _ in problem.absences_by_night() {
     rooms[night] = problem.homes.map(home => Room { limit: home.limit_on(night) })
   }
 
-  Board { problem, routes: problem.absences.map(uncovered_route), rooms }
+  var draft = Board { problem, routes: problem.absences.map(uncovered_route), rooms }
+  for id, route in routes { draft.set_route(id, route) }
+  draft
 }
-
-fn uncovered_route(absence: Absence) -> Route { List.filled(absence.span.night_count(), none) }
 
 pub fn Board.bed(self, id: AbsenceId, night: Night) -> HostId? {
   proved require @problem.is_away(id, night)
@@ -89,19 +90,20 @@ pub fn Board.set_route(edit self, id: AbsenceId, route: Route) {
   }
 }
 
-// Takes an absence off the board, and returns the route that it had.
+// Takes an absence off the board, apart from its standing beds, and returns the route that it had.
 pub fn Board.lift(edit self, id: AbsenceId) -> Route {
   proved require id < @routes.size
   claim @problem == old @problem and result == (old @routes)[id]
-  claim @routes == (old @routes).with_item_at(id, @routes[id]) and is_uncovered(@routes[id])
+  claim @routes == (old @routes).with_item_at(id, @problem.standing[id])
 
   route = @routes[id]
-  @set_route(id, uncovered_route(@problem.absences[id]))
+  @set_route(id, @problem.standing[id])
   route
 }
 
-// The best route through `hosts` for an absence that has no beds on the board. It may go through
-// the beds of guests that `can_move`. Ties go to the earlier host.
+// The best route through `hosts` for an absence that has been lifted. It may go through the beds
+// of guests that `can_move`, unless they're standing. Ties go to the earlier host. The absence
+// keeps its own standing beds, even with a host that isn't in `hosts`.
 pub fn Board.best_route(
   self,
   id: AbsenceId,
@@ -111,23 +113,34 @@ pub fn Board.best_route(
   proved require id < @routes.size and every host in hosts { host < @problem.homes.size }
   claim result.size == @routes[id].size
   claim every offset, bed in result {
-    if bed is some(host) {
+    if @problem.standing[id][offset] is some(agreed) {
+      bed == agreed
+    } else if bed is some(host) {
+      night = @problem.absences[id].span.first + offset
       hosts.has(host)
         and could_take(
           @problem,
           @routes,
           id,
-          @problem.absences[id].span.first + offset,
+          night,
           host,
-          guest => can_move(guest),
+          guest => can_move(guest) and not stands(@problem, guest, night),
         )
     }
   }
 
   span = @problem.absences[id].span
+  standing = @problem.standing[id]
   grid = List.filled_by(span.night_count(), offset => {
-    rooms = @rooms_on(span.first + offset)
-    hosts.map(host => @vacancy(id, rooms[host], can_move))
+    if standing[offset] is some(agreed) {
+      return hosts.map(host => if host == agreed { Vacancy.open } else { :closed })
+    }
+
+    night = span.first + offset
+    rooms = @rooms_on(night)
+    hosts.map(host => {
+      @vacancy(id, rooms[host], guest => can_move(guest) and not @problem.is_standing(guest, night))
+    })
   })
 
   columns = path.best_path(grid)
@@ -141,7 +154,7 @@ pub fn Board.best_route(
     }
   }
 
-  columns.map(column => column.map(at => hosts[at]))
+  List.filled_by(columns.size, offset => standing[offset] else columns[offset].map(at => hosts[at]))
 }
 
 proof fn room_has_a_bed(

@@ -21,7 +21,7 @@ data OldPlanBrokeRules {}
 
 fn plan_and_report(school: Roster, only_stays: Bool) -> Text {
   to_solve = Problem.from_roster(school)
-  old_routes = OldModule.place_night_by_night(school, school.trips())
+  old_routes = OldModule.place_night_by_night(school, school.trips(), to_solve.standing)
   night_by_night = Plan.checked(to_solve, old_routes) else fail OldPlanBrokeRules {}
   whole_stays = planner.plan_whole_stays(night_by_night)
   if only_stays { return report.saved_stays(school, whole_stays.plan) }

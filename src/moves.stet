@@ -1,10 +1,16 @@
 // The small changes that a search makes to a plan, and proofs that they keep it valid.
 import ./problem { AbsenceId, Problem }
 import ./roster { HostId }
-import ./rules { Route, accounts_for_every_night, guest_count, host_on, obeys_rules }
+import ./rules {
+  Route, accounts_for_every_night, guest_count, host_on, keeps_standing_nights, obeys_rules,
+}
 
 pub spec fn is_uncovered(route: Route) -> Bool {
   every bed in route { bed is none }
+}
+
+pub spec fn stands(problem: Problem, id: Int, night: Int) -> Bool {
+  host_on(problem, problem.standing, id, night) is not none
 }
 
 // The home would have a bed for this absence if the guests that `can_move` left.
@@ -62,11 +68,13 @@ pub spec fn are_rivals(
     or can_take(problem, routes, id, night, host)
 }
 
-// Each of the route's beds is in a suitable home that can take it.
+// The route keeps its standing beds, and each of the others is in a suitable home that can take it.
 pub spec fn fits(problem: Problem, routes: [Route], id: AbsenceId, route: Route) -> Bool {
   absence = problem.absences.get(id) else return false
   route.size == absence.span.last - absence.span.first + 1 and every offset, bed in route {
-    if bed is some(host) {
+    if problem.standing[id][offset] is some(agreed) {
+      bed == agreed
+    } else if bed is some(host) {
       absence.suitable_hosts.has(host)
         and can_take(problem, routes, id, absence.span.first + offset, host)
     }
@@ -86,7 +94,7 @@ pub spec fn is_part_of(problem: Problem, fewer: [Route], routes: [Route]) -> Boo
 
 pub proof fn lifting_is_safe(problem: Problem, fewer: [Route], routes: [Route]) {
   require obeys_rules(problem, routes), accounts_for_every_night(problem, fewer)
-  require is_part_of(problem, fewer, routes)
+  require is_part_of(problem, fewer, routes), keeps_standing_nights(problem, fewer)
   claim obeys_rules(problem, fewer)
 }
 

@@ -10,8 +10,10 @@ def suitable_hosts(school, trips):
     ]
 
 
-def place_night_by_night(school, trips):
-    plan = boarding.place_night_by_night(_absences(school, trips), _households(school), school.keep_apart)
+def place_night_by_night(school, trips, standing):
+    homes = _households(school)
+    agreed = [[None if index is None else homes[index] for index in beds] for beds in standing]
+    plan = boarding.place_night_by_night(_absences(school, trips), homes, school.keep_apart, agreed)
     indexes = {host.name: index for index, host in enumerate(school.hosts)}
     return [[None if home is None else indexes[home.name] for home in beds] for beds in plan]
 

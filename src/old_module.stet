@@ -7,6 +7,8 @@ pub port OldModule {
     guarded claim result.size == trips.size
     guarded claim result.all(hosts => hosts.all(host => host < school.hosts.size))
 
-  // For each trip, the host that the old method finds for each night.
-  place_night_by_night(school: Roster, trips: [Trip]) readonly -> List<List<HostId?>>
+  // For each trip, the host that the old method finds for each night. `standing` is laid out the
+  // same way, and has the beds that it must keep.
+  place_night_by_night(school: Roster, trips: [Trip], standing: [List<HostId?>]) readonly
+    -> List<List<HostId?>>
 }

@@ -1,8 +1,9 @@
 // One night of a plan. The rules tie no night to another, so each can be rearranged by itself.
+import ./moves { stands }
 import ./nights { Night }
 import ./problem { AbsenceId, Problem }
 import ./roster { HostId }
-import ./rules { Route, accounts_for_every_night, host_on, obeys_rules }
+import ./rules { Route, accounts_for_every_night, host_on, keeps_standing_nights, obeys_rules }
 
 // A standing bed was agreed with its host, so its puppy can't be moved.
 pub data Bed { absence: AbsenceId, host: HostId?, is_standing: Bool = false }
@@ -64,7 +65,9 @@ pub spec fn is_fullest_on(problem: Problem, night: Int, beds: [Bed]) -> Bool {
 pub spec fn are_night_of(problem: Problem, routes: [Route], night: Int, beds: [Bed]) -> Bool {
   away = problem.away_on(night, problem.absences.size)
   beds.size == away.size and every at, bed in beds {
-    bed.absence == away[at] and bed.host == host_on(problem, routes, bed.absence, night)
+    bed.absence == away[at]
+      and bed.host == host_on(problem, routes, bed.absence, night)
+      and bed.is_standing == stands(problem, bed.absence, night)
   }
 }
 
@@ -91,7 +94,7 @@ pub proof fn rearranging_is_safe(
   beds: [Bed],
 ) {
   require obeys_rules(problem, before), accounts_for_every_night(problem, after)
-  require differ_only_on(problem, after, before, night)
+  require differ_only_on(problem, after, before, night), keeps_standing_nights(problem, after)
   require are_night_of(problem, after, night, beds), obeys_rules_on(problem, night, beds)
   claim obeys_rules(problem, after)
 

@@ -30,6 +30,7 @@ pub fn plan_whole_stays(baseline: Plan) -> Outcome {
     uncovered_nights(result.plan.routes) < uncovered_nights(baseline.routes)
   }
 
+  proof moves.lifting_is_safe(baseline.problem, baseline.problem.standing, baseline.routes)
   planned = finished(first_draft(baseline.problem))
   if not baseline.score().is_better_than(planned.plan.score()) { return planned }
 
@@ -41,9 +42,10 @@ pub fn plan_whole_stays(baseline: Plan) -> Outcome {
 
 // Gives each absence in turn its best path through the beds that are left.
 fn first_draft(problem: Problem) -> Board {
+  proved require obeys_rules(problem, problem.standing)
   claim result.problem == problem and obeys_rules(problem, result.routes)
 
-  var draft = Board(problem)
+  var draft = Board(problem, problem.standing)
   for id, absence in problem.absences {
     invariant draft.problem == problem and obeys_rules(problem, draft.routes)
 
@@ -58,9 +60,7 @@ fn first_draft(problem: Problem) -> Board {
 fn draft_of(start: Plan) -> Board {
   claim result.problem == start.problem and result.routes == start.routes
 
-  var draft = Board(start.problem)
-  for id, route in start.routes { draft.set_route(id, route) }
-  draft
+  Board(start.problem, start.routes)
 }
 
 // Nights are covered first. Replanning then removes handovers, and never adds to the uncovered
@@ -111,7 +111,12 @@ fn fill_night(edit draft: Board, night: Night, away: [AbsenceId]) -> Bool {
   claim one_night.differ_only_on(draft.problem, draft.routes, old draft.routes, night)
   claim if result { covers_most_on(draft.problem, draft.routes, night) }
 
-  start = away.map(absence => Bed { absence, host: draft.bed(absence, night) })
+  start = away.map(absence => Bed {
+    absence,
+    host: draft.bed(absence, night),
+    is_standing: draft.problem.is_standing(absence, night),
+  })
+
   proof one_night.each_night_obeys_rules(draft.problem, draft.routes, night, start)
   found = coverage.fullest(draft.problem, night, start)
   for at, bed in found.beds {

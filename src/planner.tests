@@ -5,13 +5,15 @@ import ./rules { Route }
 import ./score { Score }
 import ./sketches { random_school, sketch }
 
-fn night_by_night(school: Roster) -> List<Route> {
-  OldModule.place_night_by_night(school, school.trips())
+fn night_by_night(school: Roster, standing: [Route] = []) -> List<Route> {
+  OldModule.place_night_by_night(school, school.trips(), standing)
 }
 
-fn whole_stays(school: Roster) -> List<Route> {
-  to_solve = Problem.from_roster(school)
-  baseline = Plan.checked(to_solve, night_by_night(school)) else panic("the old plan breaks a rule")
+fn whole_stays(school: Roster, standing: [Route] = []) -> List<Route> {
+  var to_solve = Problem.from_roster(school)
+  if not standing.is_empty() { to_solve.set_standing(standing) }
+  baseline = Plan.checked(to_solve, night_by_night(school, standing))
+    else panic("the old plan breaks a rule")
   plan_whole_stays(baseline).plan.routes
 }
 
@@ -114,4 +116,27 @@ test "a baseline that beats the first search is matched or bettered" {
   }
 
   expect times_beaten > 0
+}
+
+test "handovers into and out of a standing bed count" {
+  school = sketch(["xxxxx"], ["11111", "11111"])
+  standing: List<Route> = [[none, none, 1, none, none]]
+  expect night_by_night(school, standing) == [[0, 0, 1, 1, 1]]
+  expect whole_stays(school, standing) == [[1, 1, 1, 1, 1]]
+}
+
+test "a standing bed is kept even if it costs handovers" {
+  expect whole_stays(sketch(["xxx"], ["111", ".1."]), [[none, 1, none]]) == [[0, 1, 0]]
+}
+
+test "a standing bed is kept even if it costs cover" {
+  var school = sketch(["xxx", ".x."], ["111", ".1."])
+  school.puppies[1].cannot_live_with = [:cats]
+  school.hosts[1].lives_with = [:cats]
+  expect whole_stays(school, [[none, 0, none], [none]]) == [[0, 0, 0], [none]]
+}
+
+test "a puppy with a standing bed can be pushed out of its other ones" {
+  school = sketch(["xxx..", "..xxx"], [".1111", ".11..", "1...."])
+  expect whole_stays(school, [[2, none, none], [none, none, none]]) == [[2, 1, 1], [0, 0, 0]]
 }

@@ -1,7 +1,9 @@
 // What planning needs to know: the roster as numbers, with the old module's word on suitability.
+import ./moves { is_uncovered }
 import ./nights { Night, Span }
 import ./old_module { OldModule }
 import ./roster { HostId, Limit, PuppyId, Roster }
+import ./rules { Route, host_on, obeys_rules }
 
 pub type AbsenceId = Size
 
@@ -15,7 +17,12 @@ pub data Absence {
 }
 
 // There's a home for each of the roster's hosts and an absence for each trip, in the same order.
-pub type Problem { pub readonly homes: List<Home>, pub readonly absences: List<Absence> }
+pub type Problem {
+  pub readonly homes: List<Home>,
+  pub readonly absences: List<Absence>,
+  // For each absence, the agreed beds that every plan must keep.
+  pub readonly standing: List<Route>,
+}
   claim every absence in @absences {
     every host in absence.suitable_hosts { host < @homes.size }
   }
@@ -24,6 +31,10 @@ pub type Problem { pub readonly homes: List<Home>, pub readonly absences: List<A
   claim every a in @absences {
     not a.apart_from.has(a.puppy)
       and every b in @absences { a.apart_from.has(b.puppy) == b.apart_from.has(a.puppy) }
+  }
+
+  claim @standing.size == @absences.size and every id, absence in @absences {
+    @standing[id].size == absence.span.last - absence.span.first + 1
   }
 
 // The problem says just what the roster does, apart from suitability.
@@ -65,6 +76,7 @@ spec fn Problem.has_groups_of(self, school: Roster) -> Bool {
 
 pub fn Problem.from_roster(school: Roster) -> Problem {
   claim result.describes(school)
+  claim every route in result.standing { is_uncovered(route) }
 
   // Each absence gets the hosts that the old module passed for that puppy on those dates.
   claim any OldModule.suitable_hosts(asked, trips) returned passed {
@@ -89,7 +101,22 @@ pub fn Problem.from_roster(school: Roster) -> Problem {
     apart_from: school.apart_from(trips[id].puppy),
   })
 
-  Problem { homes, absences }
+  Problem { homes, absences, standing: absences.map(uncovered_route) }
+}
+
+pub fn uncovered_route(absence: Absence) -> Route { List.filled(absence.span.night_count(), none) }
+
+// Makes every bed in a valid plan a standing one.
+pub fn Problem.set_standing(edit self, take routes: List<Route>) {
+  proved require obeys_rules(self, routes)
+
+  @standing = routes
+}
+
+pub fn Problem.is_standing(self, id: AbsenceId, night: Night) -> Bool {
+  claim result == (host_on(self, @standing, id, night) is not none)
+
+  @standing[id][night - @absences[id].span.first] is not none
 }
 
 pub fn Home.is_free(self, night: Int) -> Bool { @free.any(span => span.has(night)) }

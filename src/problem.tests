@@ -25,5 +25,6 @@ test "a puppy can grow into a home between two absences" {
 
 test "dates, limits and groups reach the old placement" {
   school = sketch(["xx", "xx", "xx"], ["2.", "11"], keep_apart: [(0, 1)])
-  expect OldModule.place_night_by_night(school, school.trips()) == [[0, none], [1, 1], [0, none]]
+  expect OldModule.place_night_by_night(school, school.trips(), [])
+    == [[0, none], [1, 1], [0, none]]
 }

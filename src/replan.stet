@@ -3,11 +3,11 @@ part proofs/replan
 
 import random { Rng }
 import ./board { Board }
-import ./moves { can_take, could_take, fits, is_part_of, is_uncovered }
+import ./moves { can_take, could_take, fits, is_part_of, stands }
 import ./nights { Night }
 import ./problem { AbsenceId, Problem }
 import ./roster { HostId }
-import ./rules { Route, obeys_rules }
+import ./rules { Route, keeps_standing_nights, obeys_rules }
 import ./score { Score, handovers, is_no_worse, uncovered_nights }
 
 // These trade time for fewer handovers.
@@ -31,7 +31,7 @@ pub fn improve(edit draft: Board) {
   proved require obeys_rules(draft.problem, draft.routes)
   claim is_as_good(draft, old draft)
 
-  // What each absence would get if it had the homes to itself.
+  // What each absence would get if it had the homes to itself, apart from the standing beds.
   ideals = List.filled_by(draft.routes.size, id => {
     Score.of_route(draft.best_route(id, draft.problem.absences[id].suitable_hosts, _ => true))
   })
@@ -67,7 +67,7 @@ fn try_chain(edit draft: Board, first: AbsenceId, edit rng: Rng) {
   while placed < chain.size {
     invariant draft.problem == old draft.problem and obeys_rules(draft.problem, draft.routes)
     invariant 0 <= placed <= chain.size and can_undo(chain, draft.routes, old draft.routes)
-    invariant are_waiting(chain, placed, draft.routes)
+    invariant are_waiting(chain, placed, draft)
 
     id = chain[placed].id
     var hosts = copy draft.problem.absences[id].suitable_hosts
@@ -119,12 +119,13 @@ fn make_room(
   for offset, bed in route {
     invariant has_only_lifted(chain, draft, old chain, old draft)
     invariant every done in 0..offset {
-      if route[done] is some(host) {
+      if route[done] is some(host) and not stands(draft.problem, id, first + done) {
         can_take(draft.problem, draft.routes, id, first + done, host)
       }
     }
 
     host = bed else continue
+    if draft.problem.is_standing(id, first + offset) { continue }
     clear_bed(edit draft, id, first + offset, host, edit chain, edit rng)
   }
 }
@@ -146,7 +147,10 @@ fn clear_bed(
     invariant has_only_lifted(chain, draft, old chain, old draft)
     invariant can_clear(chain, draft.problem, draft.routes, id, night, host)
 
-    rivals = draft.rivals(id, night, host).filter(guest => not is_in(chain, guest))
+    rivals = draft.rivals(id, night, host).filter(guest => {
+      not is_in(chain, guest) and not draft.problem.is_standing(guest, night)
+    })
+
     rival = rng.choice(rivals) else break
     chain.push(Lifted { id: rival, old_route: draft.lift(rival) })
   }

@@ -10,6 +10,7 @@ pub spec fn obeys_rules(problem: Problem, routes: [Route]) -> Bool {
     and uses_suitable_free_homes(problem, routes)
     and stays_within_limits(problem, routes)
     and keeps_puppies_apart(problem, routes)
+    and keeps_standing_nights(problem, routes)
 }
 
 pub spec fn accounts_for_every_night(problem: Problem, routes: [Route]) -> Bool {
@@ -49,6 +50,16 @@ spec fn keeps_puppies_apart(problem: Problem, routes: [Route]) -> Bool {
   }
 }
 
+pub spec fn keeps_standing_nights(problem: Problem, routes: [Route]) -> Bool {
+  every id in 0..problem.absences.size {
+    every night: Int {
+      if host_on(problem, problem.standing, id, night) is some(host) {
+        host_on(problem, routes, id, night) == host
+      }
+    }
+  }
+}
+
 pub spec fn guest_count(problem: Problem, routes: [Route], host: HostId, night: Int) -> Int {
   range_list(0, routes.size).count(id => host_on(problem, routes, id, night) == host)
 }
@@ -76,7 +87,12 @@ pub fn is_valid(problem: Problem, routes: [Route]) -> Bool {
 
 // The rules as they apply to one puppy on one night, which is how the check goes about them.
 spec fn bed_obeys_rules(problem: Problem, routes: [Route], id: AbsenceId, night: Int) -> Bool {
-  host = host_on(problem, routes, id, night) else return true
+  bed = host_on(problem, routes, id, night)
+  if host_on(problem, problem.standing, id, night) is some(agreed) and bed != agreed {
+    return false
+  }
+
+  host = bed else return true
   home = problem.homes.get(host) else return false
   absence = problem.absences[id]
   absence.suitable_hosts.has(host)
@@ -107,7 +123,9 @@ fn is_valid_bed(problem: Problem, routes: [Route], id: AbsenceId, night: Int) ->
   claim result == bed_obeys_rules(problem, routes, id, night)
 
   absence = problem.absences[id]
-  host = routes[id][night - absence.span.first] else return true
+  offset = night - absence.span.first
+  if problem.standing[id][offset] is some(agreed) and routes[id][offset] != agreed { return false }
+  host = routes[id][offset] else return true
   home = problem.homes.get(host) else return false
   if not absence.suitable_hosts.has(host) or not home.is_free(night) { return false }
 

@@ -29,3 +29,10 @@ test "a home that's unsuitable, busy or unknown is refused" {
   expect not accepts([[2, 0], [1], [2]])
   expect not accepts([[3, 0], [1], [2]])
 }
+
+test "a plan that moves or drops a standing night is refused" {
+  var to_solve = Problem.from_roster(sketch(["xx"], ["11", "11"]))
+  to_solve.set_standing([[none, 1]])
+  expect is_valid(to_solve, [[0, 1]])
+  expect not is_valid(to_solve, [[0, 0]]) and not is_valid(to_solve, [[1, none]])
+}

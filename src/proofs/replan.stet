@@ -12,10 +12,12 @@ spec fn can_undo(chain: [Lifted], routes: [Route], start: [Route]) -> Bool {
     and every id, route in routes { route == start[id] or chain.any(lifted => lifted.id == id) }
 }
 
-// The absences that haven't been placed yet have no beds.
-spec fn are_waiting(chain: [Lifted], placed: Int, routes: [Route]) -> Bool {
+// The absences that haven't been placed yet have only their standing beds.
+spec fn are_waiting(chain: [Lifted], placed: Int, draft: Board) -> Bool {
   every at, lifted in chain {
-    at < placed or (lifted.id < routes.size and is_uncovered(routes[lifted.id]))
+    at < placed
+      or (lifted.id < draft.routes.size
+        and draft.routes[lifted.id] == draft.problem.standing[lifted.id])
   }
 }
 
@@ -24,7 +26,7 @@ spec fn has_only_lifted(chain: [Lifted], draft: Board, old_chain: [Lifted], befo
   draft.problem == before.problem
     and old_chain.is_prefix_of(chain)
     and is_part_of(draft.problem, draft.routes, before.routes)
-    and are_waiting(chain, old_chain.size, draft.routes)
+    and are_waiting(chain, old_chain.size, draft)
     and every at in old_chain.size..chain.size {
       before.routes.get(chain[at].id) == chain[at].old_route
         and every earlier in 0..at { chain[earlier].id != chain[at].id }
@@ -34,7 +36,7 @@ spec fn has_only_lifted(chain: [Lifted], draft: Board, old_chain: [Lifted], befo
     }
 }
 
-// The home could take the absence if every guest that isn't in the chain left.
+// The home could take the absence if every guest left that isn't standing or in the chain.
 spec fn can_clear(
   chain: [Lifted],
   problem: Problem,
@@ -43,10 +45,12 @@ spec fn can_clear(
   night: Int,
   host: HostId,
 ) -> Bool {
-  could_take(problem, routes, id, night, host, guest => not chain.any(lifted => lifted.id == guest))
+  could_take(problem, routes, id, night, host, guest => {
+    not chain.any(lifted => lifted.id == guest) and not stands(problem, guest, night)
+  })
 }
 
-// Each of the route's beds is in a suitable home, and can be cleared.
+// The route keeps its standing beds. Each of the others is in a suitable home, and can be cleared.
 spec fn fits_around(
   chain: [Lifted],
   problem: Problem,
@@ -56,7 +60,9 @@ spec fn fits_around(
 ) -> Bool {
   absence = problem.absences.get(id) else return false
   route.size == absence.span.last - absence.span.first + 1 and every offset, bed in route {
-    if bed is some(host) {
+    if problem.standing[id][offset] is some(agreed) {
+      bed == agreed
+    } else if bed is some(host) {
       absence.suitable_hosts.has(host)
         and can_clear(chain, problem, routes, id, absence.span.first + offset, host)
     }
