@@ -60,6 +60,10 @@ pub fn Board.bed(self, id: AbsenceId, night: Night) -> HostId? {
   @routes[id][night - @problem.absences[id].span.first]
 }
 
+pub fn Board.guests(self, night: Night, host: HostId) -> [AbsenceId] {
+  @rooms_on(night)[host].guests
+}
+
 // This doesn't ask whether there's room, so that two puppies can swap homes a step at a time.
 pub fn Board.set_bed(edit self, id: AbsenceId, night: Night, bed: HostId?) {
   proved require @problem.is_away(id, night) and has_known_hosts(@problem, [bed])

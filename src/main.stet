@@ -1,26 +1,30 @@
-// holiday-cover ROSTER [--stays]
+// holiday-cover ROSTER [--agreed FILE] [--stays]
 import cli
 import io
 import system
+import ./agreed { Entry }
 import ./old_module { OldModule }
 import ./plan { Plan }
 import ./planner
 import ./problem { Problem }
 import ./report
 import ./roster { InvalidRoster, Roster }
+import ./standing
 
 // Finds temporary homes for guide dog puppies, with few handovers.
 data Options {
-  roster_file: cli.File,  // a JSON file of puppies and hosts
-  stays: Bool,            // print the whole-stay plan's stays as JSON, instead of the report
+  roster_file: cli.File,   // a JSON file of puppies and hosts
+  agreed_file: cli.File?,  // keep the stays in this file, which --stays printed
+  stays: Bool,             // print the whole-stay plan's stays as JSON, instead of the report
 }
 
-Options is cli.Cli { roster_file as "ROSTER" }
+Options is cli.Cli { roster_file as "ROSTER", agreed_file as "--agreed FILE" }
 
 data OldPlanBrokeRules {}
 
-fn plan_and_report(school: Roster, only_stays: Bool) -> Text {
-  to_solve = Problem.from_roster(school)
+fn plan_and_report(school: Roster, entries: List<Entry>?, only_stays: Bool) -> Text {
+  var to_solve = Problem.from_roster(school)
+  _ = entries.map(all => standing.judge(school, edit to_solve, all))
   old_routes = OldModule.place_night_by_night(school, school.trips(), to_solve.standing)
   night_by_night = Plan.checked(to_solve, old_routes) else fail OldPlanBrokeRules {}
   whole_stays = planner.plan_whole_stays(night_by_night)
@@ -36,7 +40,14 @@ fn main() -> u8 {
   options = cli.read<Options>("holiday-cover") catch e { return cli.report(e) }
   source = io.read(options.roster_file.path()) catch e { return report_error(2, "{e}") }
   school = Roster.parse(source) catch e { return report_error(1, e.message) }
-  output = plan_and_report(school, options.stays) catch OldPlanBrokeRules(_) {
+  entries = options.agreed_file.map(file => agreed.parse(io.read(file.path()))) catch e {
+    return match e {
+      io.Error(unreadable) => report_error(2, "{unreadable}")
+      agreed.InvalidStays(mistake) => report_error(1, "in the agreed stays: {mistake.message}")
+    }
+  }
+
+  output = plan_and_report(school, entries, options.stays) catch OldPlanBrokeRules(_) {
     return report_error(3, "the old module's plan breaks a rule, so nothing was planned")
   }
 

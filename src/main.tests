@@ -3,7 +3,7 @@ import json
 import system { FakeDisk, FakeEnv, FakeLog, FakeStdout }
 import ./exhaustive
 import ./max_flow
-import ./sketches { school_of_litters, sketch, varied_school }
+import ./sketches { agreement, school_of_litters, sketch, varied_school }
 
 with Env = FakeEnv.new(),
   Fs, Disk = FakeDisk.new(),
@@ -138,4 +138,38 @@ test "stays are saved in the report's order, without uncovered stretches" {
 
 test "with no stays to save, each bracket still has its own line" {
   expect run_on(json.encode(sketch(["xx"], [])), ["--stays"]) == 0 and Stdout.out == "[\n]\n"
+}
+
+fn replan(school: Roster, entries: [Entry], options: [Text] = []) -> u8 {
+  io.save("told.json", json.encode(entries))
+  run_on(json.encode(school), options + ["--agreed", "told.json"])
+}
+
+test "agreed and new nights are saved as whole stays, spelled as in the roster" {
+  school = sketch(["xxxxxxxx", "..xxxxx"], ["11111111", "1111111111"])
+  entries = [
+    Entry { ..agreement(0, 1, "....xx"), puppy: "Puppy 0", host: "HOST 1" },
+    agreement(0, 1, "..xx"),
+    agreement(1, 7, "..xxxxx"),
+  ]
+  expect replan(school, entries, ["--stays"]) == 0
+  expect agreed.parse(Stdout.out) == [agreement(0, 1, "xxxxxxxx"), agreement(1, 0, "..xxxxx")]
+}
+
+test "a mistake in the agreed stays is named, and nothing is planned" {
+  entries = [agreement(1, 0, "..xxx"), agreement(0, 1, "xxxxxxxx"), agreement(1, 0, "....xxx")]
+  expect replan(sketch(["xxxxxxxx", "..xxxxx"], ["11111111", "1111111111"]), entries) == 1
+  expect Log.lines
+    == ["holiday-cover: in the agreed stays: puppy 1 has two entries for the night of 2027-07-05"]
+  expect Stdout.out == ""
+}
+
+test "a missing file of agreed stays is reported" {
+  expect run_on(json.encode(sketch([], [])), ["--agreed", "lost.json"]) == 2
+  expect Log.lines == [`holiday-cover: "lost.json": no such file or folder`] and Stdout.out == ""
+}
+
+test "a plan from Python that moves a standing night is never printed" {
+  OldModule.place_night_by_night.answer_next([[0]])
+  expect replan(sketch(["x"], ["1", "1"]), [agreement(0, 1, "x")]) == 3 and Stdout.out == ""
 }

@@ -142,6 +142,15 @@ pub spec fn Problem.is_away(self, id: Int, night: Int) -> Bool {
   @absences.get(id) is some(absence) and absence.span.has(night)
 }
 
+pub fn Problem.absences_of(self, puppy: PuppyId) -> List<AbsenceId> {
+  var ids = List<AbsenceId>()
+  for id, absence in @absences {
+    if absence.puppy == puppy { ids.push(id) }
+  }
+
+  ids
+}
+
 // Which of the first `count` absences have this night.
 pub spec fn Problem.away_on(self, night: Int, count: Int) -> [Int] {
   range_list(0, count).filter(id => @is_away(id, night))

@@ -1,6 +1,7 @@
 // Builds rosters for tests from small pictures, which have a character for each night.
 import random
 import time { Date }
+import ./agreed { Entry }
 import ./nights { Dates }
 import ./roster { Company, Host, Puppy, Roster }
 
@@ -13,6 +14,17 @@ pub fn sketch(puppies: [Str], hosts: [Str], keep_apart: [(Int, Int)] = []) -> Ro
     puppies: List.filled_by(puppies.size, id => puppy(id, puppies[id])),
     hosts: List.filled_by(hosts.size, id => host(id, hosts[id])),
     keep_apart: keep_apart.map(((a, b)) => ["puppy {a}", "puppy {b}"]),
+  }
+}
+
+// The row has an x for each night of the stay.
+pub fn agreement(puppy_id: Int, host_id: Int, row: Str) -> Entry {
+  dates = marked(row)
+  Entry {
+    puppy: "puppy {puppy_id}",
+    host: "host {host_id}",
+    first_night: dates[0].first_night,
+    last_night: dates[dates.size - 1].last_night,
   }
 }
 
