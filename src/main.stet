@@ -24,12 +24,12 @@ data OldPlanBrokeRules {}
 
 fn plan_and_report(school: Roster, entries: List<Entry>?, only_stays: Bool) -> Text {
   var to_solve = Problem.from_roster(school)
-  _ = entries.map(all => standing.judge(school, edit to_solve, all))
+  verdicts = entries.map(all => standing.judge(school, edit to_solve, all))
   old_routes = OldModule.place_night_by_night(school, school.trips(), to_solve.standing)
   night_by_night = Plan.checked(to_solve, old_routes) else fail OldPlanBrokeRules {}
   whole_stays = planner.plan_whole_stays(night_by_night)
   if only_stays { return report.saved_stays(school, whole_stays.plan) }
-  report.comparison(school, night_by_night, whole_stays)
+  report.comparison(school, night_by_night, whole_stays, verdicts)
 }
 
 fn report_error(exit_code: u8, message: Str) -> u8 {

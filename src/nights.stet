@@ -63,3 +63,47 @@ pub fn merged(spans: [Span]) -> List<Span> {
 
   joined
 }
+
+pub data Run<T> { value: T, span: Span }
+
+// Splits a span wherever the value changes. There's a value for each night.
+pub fn runs<T: Equal + Plain>(span: Span, values: [T]) -> List<Run<T>> {
+  require values.size == span.night_count()
+
+  // Each night is in exactly one run, which has that night's value.
+  claim every night in span.first..=span.last { result.any(run => run.span.has(night)) }
+  claim every later in 0..result.size {
+    every earlier in 0..later { result[earlier].span.last < result[later].span.first }
+  }
+
+  claim every run in result {
+    every night in run.span.first..=run.span.last {
+      span.has(night) and run.value == values[night - span.first]
+    }
+  }
+
+  // A new run begins only where the value changes.
+  claim every at in 1..result.size {
+    result[at].value != result[at - 1].value
+      and result[at].span.first == result[at - 1].span.last + 1
+  }
+
+  claim result.size - 1 == range_list(1, values.size).count(at => values[at] != values[at - 1])
+
+  var found = List<Run<T>>()
+  for offset, value in values {
+    invariant found.size
+      == Int(offset > 0) + range_list(1, offset).count(at => values[at] != values[at - 1])
+    invariant if found.last() is some(latest) { latest.span.last == span.first + offset - 1 }
+    invariant every done in span.first..span.first + offset { found.any(run => run.span.has(done)) }
+
+    night = span.first + offset
+    if found.last() is some(latest) and latest.value == value {
+      found[found.size - 1].span.last = night
+    } else {
+      found.push(Run { value, span: Span { first: night, last: night } })
+    }
+  }
+
+  found
+}

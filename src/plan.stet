@@ -1,6 +1,6 @@
 // A plan that obeys the rules. Both methods' answers have to become one before they can be printed.
 import ./nights { Span }
-import ./problem { Problem }
+import ./problem { AbsenceId, Problem }
 import ./roster { HostId }
 import ./rules { Route }
 import ./score { Score }
@@ -19,6 +19,13 @@ pub fn Plan.checked(problem: Problem, take routes: List<Route>) -> Plan? {
 }
 
 pub fn Plan.score(self) -> Score { Score.of_routes(@routes) }
+
+// An absence's route without its standing beds.
+pub fn Plan.new_beds(self, id: AbsenceId) -> Route {
+  List.filled_by(@routes[id].size, offset => {
+    if @problem.standing[id][offset] is none { @routes[id][offset] } else { none }
+  })
+}
 
 // Splits an absence at its handovers.
 pub fn stays(span: Span, route: Route) -> List<Stay> {
@@ -43,22 +50,5 @@ pub fn stays(span: Span, route: Route) -> List<Stay> {
 
   claim result.size - 1 == Score.of_route(route).handovers
 
-  var found = List<Stay>()
-  for offset, host in route {
-    invariant found.size
-      == Int(offset > 0) + range_list(1, offset).count(at => route[at] != route[at - 1])
-    invariant if found.last() is some(latest) { latest.span.last == span.first + offset - 1 }
-    invariant every done in span.first..span.first + offset {
-      found.any(stay => stay.span.has(done))
-    }
-
-    night = span.first + offset
-    if found.last() is some(latest) and latest.host == host {
-      found[found.size - 1].span.last = night
-    } else {
-      found.push(Stay { host, span: Span { first: night, last: night } })
-    }
-  }
-
-  found
+  nights.runs(span, route).map(run => Stay { host: run.value, span: run.span })
 }
