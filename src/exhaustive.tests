@@ -1,5 +1,6 @@
 // A slow model, which finds the best score of all by trying every arrangement of every night. It
 // reads the roster as README.md describes it, and uses neither the program's code nor the Python.
+import ./agreed { Entry }
 import ./nights { Dates }
 import ./roster { Host, Puppy, Roster }
 
@@ -8,8 +9,46 @@ type Arrangement = List<Int>
 const at_home = -2
 const uncovered = -1
 
+// The host that a puppy has to be with on a night.
+pub type Standing = Map<(Int, Int), Int>
+
+// Returns the nights that stand, and a line for each of the other agreed ones.
+pub fn judge(school: Roster, entries: [Entry]) -> (Standing, List<Text>) {
+  var standing: Standing = Map(), fallen = List<Text>()
+  for entry in entries {
+    for night in entry.first_night.day_number()..=entry.last_night.day_number() {
+      reason = judge_night(school, entry, night, edit standing) else continue
+      fallen.push("{entry.puppy}, {night}, {entry.host}, {reason}")
+    }
+  }
+
+  (standing, fallen)
+}
+
+fn judge_night(school: Roster, entry: Entry, night: Int, edit standing: Standing) -> Text? {
+  puppy_id = school.puppies.find_where(it => it.name == entry.puppy.lower_ascii())
+    else return "no such puppy"
+  puppy = school.puppies[puppy_id]
+  if not includes(puppy.away, night) { return "not away" }
+  host_id =
+    school.hosts.find_where(it => it.name == entry.host.lower_ascii()) else return "no such host"
+  host = school.hosts[host_id]
+  if not suits(host, puppy, night) { return "not suitable" }
+  if not includes(host.free, night) { return "host not free" }
+
+  var guests = List<Puppy>()
+  for id, other in school.puppies {
+    if standing.get((id, night)) == host_id { guests.push(other) }
+  }
+
+  if guests.size >= host.limit { return "host full" }
+  if guests.any(guest => are_grouped(school, puppy, guest)) { return "kept apart" }
+  standing[(puppy_id, night)] = host_id
+  none
+}
+
 // Returns the fewest uncovered nights, and then the fewest handovers that go with them.
-pub fn best_score(school: Roster) -> (Int, Int) {
+pub fn best_score(school: Roster, standing: Standing = Map()) -> (Int, Int) {
   away = school.puppies.flat_map(puppy => puppy.away)
   first = away.map(dates => dates.first_night.day_number()).min() else return (0, 0)
   last = away.map(dates => dates.last_night.day_number()).max() else return (0, 0)
@@ -17,7 +56,7 @@ pub fn best_score(school: Roster) -> (Int, Int) {
     (List.filled(school.puppies.size, at_home), (0, 0)),
   ]
   for night in first..=last {
-    so_far = arrangements(school, night).map(tonight => {
+    so_far = arrangements(school, night, standing).map(tonight => {
       scores = so_far.map(((last_night, (gaps, handovers))) => {
         (gaps + tonight.count(place => place == uncovered), handovers + moves(last_night, tonight))
       })
@@ -30,14 +69,15 @@ pub fn best_score(school: Roster) -> (Int, Int) {
 }
 
 // The first half of `best_score`, which is much quicker by itself.
-pub fn fewest_uncovered(school: Roster) -> Int {
+pub fn fewest_uncovered(school: Roster, standing: Standing = Map()) -> Int {
   away = school.puppies.flat_map(puppy => puppy.away)
   first = away.map(dates => dates.first_night.day_number()).min() else return 0
   last = away.map(dates => dates.last_night.day_number()).max() else return 0
   var total = 0
   for night in first..=last {
     total += least(
-      arrangements(school, night).map(tonight => tonight.count(place => place == uncovered))
+      arrangements(school, night, standing)
+        .map(tonight => tonight.count(place => place == uncovered))
     )
   }
 
@@ -57,10 +97,11 @@ fn moves(before: Arrangement, after: Arrangement) -> Int {
   count
 }
 
-fn arrangements(school: Roster, night: Int) -> List<Arrangement> {
+fn arrangements(school: Roster, night: Int, standing: Standing) -> List<Arrangement> {
   var found: List<Arrangement> = [[]]
-  for _ in school.puppies {
+  for id, _ in school.puppies {
     found = found.flat_map(start => next_places(school, night, start).map(place => start + [place]))
+    if standing.get((id, night)) is some(host) { found.retain(places => places[id] == host) }
   }
 
   found

@@ -4,7 +4,7 @@ import system { FakeDisk, FakeEnv, FakeLog, FakeStdout }
 import time { Date }
 import ./exhaustive
 import ./max_flow
-import ./sketches { agreement, school_of_litters, sketch, varied_school }
+import ./sketches { agreement, random_agreements, school_of_litters, sketch, varied_school }
 
 with Env = FakeEnv.new(),
   Fs, Disk = FakeDisk.new(),
@@ -398,4 +398,58 @@ test "with an empty list, every stay is still to agree, by host, date and puppy"
 
     TOTALS
     """)
+}
+
+// Reads a printed table back as a line for each night, with its day number in place of the dates.
+fn printed_nights(title: Str) -> List<Text> {
+  printed = Stdout.out.utf8_lossy()
+  section =
+    printed.split_text("\n\n").first_where(text => text.starts_with(title)) else panic("no {title}")
+  var lines = List<Text>()
+  for row in section.lines()[2..] {
+    var cells = row.split_text("  ").map(cell => "{cell.trim()}")
+    cells.retain(cell => cell != "" and not cell.starts_with("from "))
+    at = cells.find_where(cell => cell.starts_with("2027")) else panic("each row has dates")
+    for night in day_number(cells[at])..=day_number(cells[at + 1]) {
+      lines.push((cells[..at] + ["{night}"] + cells[at + 3..]).join(", "))
+    }
+  }
+
+  lines
+}
+
+fn day_number(date: Str) -> Int { json.decode<Date>(json.quote(date)).day_number() }
+
+test "a replanned report agrees with the model, whatever was agreed" (seed: u64) {
+  school = varied_school(seed, 6, 3, 6)
+  entries = random_agreements(seed, school, 6)
+  (kept, fallen) = exhaustive.judge(school, entries)
+  expect replan(school, entries) == 0
+  expect printed_nights("AGREED BUT NOT KEPT") == fallen
+
+  kept_beds = kept.map((key, host) => "puppy {key.0}, {key.1}, host {host}")
+  (old_beds, new_beds) = (printed_nights("NIGHT BY NIGHT"), printed_nights("WHOLE STAYS"))
+  expect kept_beds.all(bed => old_beds.has(bed) and new_beds.has(bed))
+
+  to_agree = printed_nights("STILL TO AGREE").map(line => {
+    (host, rest) = line.cut_text(", ")
+    "{rest else ""}, {host}"
+  })
+
+  expect (kept_beds + to_agree).sorted()
+    == new_beds.filter(bed => not bed.ends_with("UNCOVERED")).sorted()
+
+  fewest = exhaustive.fewest_uncovered(school, kept)
+  expect new_beds.count(bed => bed.ends_with("UNCOVERED")) == fewest
+  expect Stdout.out.ends_with("with these hosts.\n") == (fewest > 0 and kept.is_empty())
+  expect Stdout.out.ends_with("and agreed stays.\n") == (fewest > 0 and not kept.is_empty())
+}
+
+test "replanning from saved stays changes nothing if the roster is the same" (seed: u64) {
+  school = varied_school(seed, 8, 5, 12)
+  expect run_on(json.encode(school), ["--stays"]) == 0
+  saved = replace(edit Stdout.out, [])
+  expect replan(school, agreed.parse(saved), ["--stays"]) == 0 and Stdout.out == saved
+  expect replan(school, agreed.parse(saved)) == 0
+  expect Stdout.out.contains("\n\nAGREED BUT NOT KEPT\nNone\n\nSTILL TO AGREE\nNone\n\nTOTALS")
 }

@@ -3,17 +3,18 @@ import ./old_module { OldModule }
 import ./roster { Roster }
 import ./rules { Route }
 import ./score { Score }
-import ./sketches { random_school, sketch }
+import ./sketches { random_agreements, random_school, school_of_litters, sketch }
+import ./standing { judge }
 
-fn night_by_night(school: Roster, standing: [Route] = []) -> List<Route> {
-  OldModule.place_night_by_night(school, school.trips(), standing)
+fn night_by_night(school: Roster, kept: [Route] = []) -> List<Route> {
+  OldModule.place_night_by_night(school, school.trips(), kept)
 }
 
-fn whole_stays(school: Roster, standing: [Route] = []) -> List<Route> {
+fn whole_stays(school: Roster, kept: [Route] = []) -> List<Route> {
   var to_solve = Problem.from_roster(school)
-  if not standing.is_empty() { to_solve.set_standing(standing) }
-  baseline = Plan.checked(to_solve, night_by_night(school, standing))
-    else panic("the old plan breaks a rule")
+  if not kept.is_empty() { to_solve.set_standing(kept) }
+  baseline =
+    Plan.checked(to_solve, night_by_night(school, kept)) else panic("the old plan breaks a rule")
   plan_whole_stays(baseline).plan.routes
 }
 
@@ -120,9 +121,9 @@ test "a baseline that beats the first search is matched or bettered" {
 
 test "handovers into and out of a standing bed count" {
   school = sketch(["xxxxx"], ["11111", "11111"])
-  standing: List<Route> = [[none, none, 1, none, none]]
-  expect night_by_night(school, standing) == [[0, 0, 1, 1, 1]]
-  expect whole_stays(school, standing) == [[1, 1, 1, 1, 1]]
+  kept: List<Route> = [[none, none, 1, none, none]]
+  expect night_by_night(school, kept) == [[0, 0, 1, 1, 1]]
+  expect whole_stays(school, kept) == [[1, 1, 1, 1, 1]]
 }
 
 test "a standing bed is kept even if it costs handovers" {
@@ -139,4 +140,29 @@ test "a standing bed is kept even if it costs cover" {
 test "a puppy with a standing bed can be pushed out of its other ones" {
   school = sketch(["xxx..", "..xxx"], [".1111", ".11..", "1...."])
   expect whole_stays(school, [[2, none, none], [none, none, none]]) == [[2, 1, 1], [0, 0, 0]]
+}
+
+test "around standing nights, small schools get within 1% of the fewest handovers possible" {
+  var found = 0, fewest = 0
+  for seed in 0..100 {
+    school = random_school(u64(seed), 4, 4, 9)
+    entries = random_agreements(u64(seed), school, 9)
+    var to_solve = Problem.from_roster(school)
+    _ = judge(school, edit to_solve, entries)
+    planned = Score.of_routes(whole_stays(school, to_solve.standing))
+    best = exhaustive.best_score(school, exhaustive.judge(school, entries).0)
+    expect planned.uncovered_nights == best.0
+    found += planned.handovers
+    fewest += best.1
+  }
+
+  expect fewest <= found and found * 100 <= fewest * 101
+}
+
+test "standing nights don't make the search give up on litters" (seed: u64) {
+  school = school_of_litters(seed)
+  var to_solve = Problem.from_roster(school)
+  _ = judge(school, edit to_solve, random_agreements(seed, school, 7))
+  var draft = first_draft(to_solve)
+  expect fill_gaps(edit draft)
 }

@@ -149,6 +149,30 @@ pub fn school_of_litters(seed: u64) -> Roster {
   school
 }
 
+// Short stays with any hosts, in no order. Some have a name that's in capitals or not in the
+// roster.
+pub fn random_agreements(seed: u64, school: Roster, night_count: Size) -> List<Entry> {
+  var rng = random.new(~seed)
+  var entries = List<Entry>()
+  for id in 0..=school.puppies.size {
+    var first = rng.between(-1, 2)
+    while first < night_count {
+      last = first + rng.below(3)
+      entries.push(Entry {
+        puppy: if rng.chance(0.2) { "PUPPY {id}" } else { "puppy {id}" },
+        host: "Host {rng.below(school.hosts.size + 1)}",
+        first_night: night_after(first),
+        last_night: night_after(last),
+      })
+
+      first = last + rng.between(1, 4)
+    }
+  }
+
+  rng.shuffle(edit entries)
+  entries
+}
+
 fn around_midweek(edit rng: random.Rng) -> Dates {
   Dates { first_night: night_after(rng.between(0, 3)), last_night: night_after(rng.between(3, 6)) }
 }

@@ -99,13 +99,16 @@ def check_plan(roster, rows):
     return len(beds), stays, handovers, list(beds.values()).count("UNCOVERED")
 
 
-def check_school(puppy_count, host_count):
-    roster = make_roster(puppy_count, host_count)
+def run(roster, *options):
     with open("roster.json", "w") as file:
         json.dump(roster, file)
+    return subprocess.check_output([os.environ["PROGRAM"], "roster.json", *options], text=True)
 
+
+def check_school(puppy_count, host_count):
+    roster = make_roster(puppy_count, host_count)
     started = time.monotonic()
-    sections = subprocess.check_output([os.environ["PROGRAM"], "roster.json"], text=True).split("\n\n")
+    sections = run(roster).split("\n\n")
     print(f"{puppy_count} puppies, {host_count} hosts: {time.monotonic() - started:.1f} s", *sections[2:], sep="\n")
 
     old, new = (check_plan(roster, cells(section, 2)) for section in sections[:2])
@@ -113,6 +116,36 @@ def check_school(puppy_count, host_count):
     assert new[2] < old[2] and new[3] <= old[3]
 
 
+def beds_of(stays):
+    return sorted(
+        (puppy, night, host) for puppy, first, last, host in stays for night in nights(first, last) if host != "UNCOVERED"
+    )
+
+
+def check_replanning(puppy_count, host_count):
+    """Saves a plan, has every tenth host drop out, and checks that only their nights move."""
+    roster = make_roster(puppy_count, host_count)
+    saved = run(roster, "--stays")
+    with open("agreed.json", "w") as file:
+        file.write(saved)
+
+    agreed = beds_of((stay["puppy"], stay["first_night"], stay["last_night"], stay["host"]) for stay in json.loads(saved))
+    gone = {host["name"] for host in roster["hosts"][::10]}
+    del roster["hosts"][::10]
+    kept = [bed for bed in agreed if bed[2] not in gone]
+    assert 0 < len(kept) < len(agreed)
+
+    sections = run(roster, "--agreed", "agreed.json").split("\n\n")
+    old, new, not_kept, to_agree = (cells(section, 2) for section in sections[:4])
+    assert check_plan(roster, new)[3] <= check_plan(roster, old)[3]
+    old_beds, new_beds, lost = (beds_of((*row[:3], row[4]) for row in rows) for rows in (old, new, not_kept))
+    assert set(kept) <= set(old_beds)
+    assert sorted(kept + lost) == agreed and {row[5] for row in not_kept} == {"no such host"}
+    assert sorted(kept + beds_of((*row[1:4], row[0]) for row in to_agree)) == new_beds
+
+
 if __name__ == "__main__":
     check_school(300, 60)  # Short of beds all summer.
     check_school(1200, 600)
+    check_replanning(120, 40)
+    check_replanning(1200, 600)
