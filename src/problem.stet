@@ -22,6 +22,7 @@ pub type Problem {
   pub readonly absences: List<Absence>,
   // For each absence, the agreed beds that every plan must keep.
   pub readonly standing: List<Route>,
+  pub readonly has_standing: Bool,
 }
   claim every absence in @absences {
     every host in absence.suitable_hosts { host < @homes.size }
@@ -36,6 +37,8 @@ pub type Problem {
   claim @standing.size == @absences.size and every id, absence in @absences {
     @standing[id].size == absence.span.last - absence.span.first + 1
   }
+
+  claim @has_standing == @standing.any(route => route.any(bed => bed is not none))
 
 // The problem says just what the roster does, apart from suitability.
 pub spec fn Problem.describes(self, school: Roster) -> Bool {
@@ -101,7 +104,7 @@ pub fn Problem.from_roster(school: Roster) -> Problem {
     apart_from: school.apart_from(trips[id].puppy),
   })
 
-  Problem { homes, absences, standing: absences.map(uncovered_route) }
+  Problem { homes, absences, standing: absences.map(uncovered_route), has_standing: false }
 }
 
 pub fn uncovered_route(absence: Absence) -> Route { List.filled(absence.span.night_count(), none) }
@@ -110,13 +113,15 @@ pub fn uncovered_route(absence: Absence) -> Route { List.filled(absence.span.nig
 pub fn Problem.set_standing(edit self, take routes: List<Route>) {
   proved require obeys_rules(self, routes)
 
+  @has_standing = routes.any(route => route.any(bed => bed is not none))
   @standing = routes
 }
 
 pub fn Problem.is_standing(self, id: AbsenceId, night: Night) -> Bool {
   claim result == (host_on(self, @standing, id, night) is not none)
 
-  @standing[id][night - @absences[id].span.first] is not none
+  // The search's inner loop asks this, and the first test usually saves it the lookup.
+  @has_standing and @standing[id][night - @absences[id].span.first] is not none
 }
 
 pub fn Home.is_free(self, night: Int) -> Bool { @free.any(span => span.has(night)) }

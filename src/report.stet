@@ -39,8 +39,7 @@ pub fn comparison(
   )
 
   if whole_stays.plan.score().uncovered_nights > 0 {
-    has_standing = whole_stays.plan.problem.standing.any(route => route.any(bed => bed is not none))
-    sections.push(last_line(whole_stays.is_fullest, has_standing))
+    sections.push(last_line(whole_stays.is_fullest, whole_stays.plan.problem.has_standing))
   }
 
   sections.join("\n")
