@@ -4,7 +4,7 @@ import ./nights { Night }
 import ./path { Vacancy }
 import ./problem { AbsenceId, Problem, uncovered_route }
 import ./roster { HostId, Limit }
-import ./rules { Route, accounts_for_every_night, host_on }
+import ./rules { Route, accounts_for_every_night, guest_count, host_on }
 
 // One home on one night. The limit is 0 if the home isn't free.
 type Room { limit: Limit, guests: List<AbsenceId> = [] }
@@ -32,6 +32,11 @@ pub type Board {
     }
   }
 
+  // No guest is listed twice.
+  claim every _, rooms in @rooms {
+    every room in rooms { room.guests.all_distinct(guest => guest) }
+  }
+
 pub spec fn has_known_hosts(problem: Problem, route: Route) -> Bool {
   every bed in route {
     if bed is some(host) { host < problem.homes.size }
@@ -43,14 +48,20 @@ pub fn Board.new(problem: Problem, routes: [Route]) -> Board {
   proved require every route in routes { has_known_hosts(problem, route) }
   claim result.problem == problem and result.routes == routes
 
+  var draft = Board.empty(problem)
+  for id, route in routes { draft.set_route(id, route) }
+  draft
+}
+
+fn Board.empty(problem: Problem) -> Board {
+  claim result.problem == problem
+
   var rooms = Map<Night, List<Room>>()
   for night, _ in problem.absences_by_night() {
     rooms[night] = problem.homes.map(home => Room { limit: home.limit_on(night) })
   }
 
-  var draft = Board { problem, routes: problem.absences.map(uncovered_route), rooms }
-  for id, route in routes { draft.set_route(id, route) }
-  draft
+  Board { problem, routes: problem.absences.map(uncovered_route), rooms }
 }
 
 pub fn Board.bed(self, id: AbsenceId, night: Night) -> HostId? {
@@ -61,7 +72,16 @@ pub fn Board.bed(self, id: AbsenceId, night: Night) -> HostId? {
 }
 
 pub fn Board.guests(self, night: Night, host: HostId) -> [AbsenceId] {
-  @rooms_on(night)[host].guests
+  proved require host < @problem.homes.size
+  claim every id: AbsenceId {
+    result.has(id) == (host_on(@problem, @routes, id, night) == host)
+  }
+
+  claim result.size == guest_count(@problem, @routes, host, night)
+
+  guests = @rooms_on(night)[host].guests
+  proof moves.list_counts_guests(@problem, @routes, host, night, guests)
+  guests
 }
 
 // This doesn't ask whether there's room, so that two puppies can swap homes a step at a time.
@@ -120,44 +140,62 @@ pub fn Board.best_route(
     if @problem.standing[id][offset] is some(agreed) {
       bed == agreed
     } else if bed is some(host) {
-      night = @problem.absences[id].span.first + offset
       hosts.has(host)
         and could_take(
           @problem,
           @routes,
           id,
-          night,
+          @problem.absences[id].span.first + offset,
           host,
-          guest => can_move(guest) and not stands(@problem, guest, night),
+          guest => can_move(guest),
         )
     }
   }
 
   span = @problem.absences[id].span
-  standing = @problem.standing[id]
   grid = List.filled_by(span.night_count(), offset => {
-    if standing[offset] is some(agreed) {
-      return hosts.map(host => if host == agreed { Vacancy.open } else { :closed })
-    }
-
-    night = span.first + offset
-    rooms = @rooms_on(night)
-    hosts.map(host => {
-      @vacancy(id, rooms[host], guest => can_move(guest) and not @problem.is_standing(guest, night))
-    })
+    rooms = @rooms_on(span.first + offset)
+    hosts.map(host => @vacancy(id, span.first + offset, rooms[host], can_move))
   })
 
-  columns = path.best_path(grid)
-  prove every offset, column in columns {
-    if column is some(at) {
-      could_take(@problem, @routes, id, span.first + offset, hosts[at], guest => can_move(guest))
+  route = route_through(grid, hosts, @problem.standing[id])
+  prove every offset, bed in route {
+    if bed is some(host) and @problem.standing[id][offset] is none {
+      could_take(@problem, @routes, id, span.first + offset, host, guest => can_move(guest))
     }
   } by {
-    if column is some(at) and @rooms.get(span.first + offset) is some(rooms) {
-      room_has_a_bed(self, id, span.first + offset, hosts[at], rooms[hosts[at]], can_move)
+    if bed is some(host) and @rooms.get(span.first + offset) is some(rooms) {
+      room_has_a_bed(self, id, span.first + offset, host, rooms[host], can_move)
     }
   }
 
+  route
+}
+
+// The best route that keeps the `standing` beds. The grid has a column for each of `hosts`.
+fn route_through(take grid: List<List<Vacancy>>, hosts: [HostId], standing: Route) -> Route {
+  proved require grid.size == standing.size and every row in grid { row.size == hosts.size }
+  claim never panics
+  claim result.size == standing.size
+  claim every offset, bed in result {
+    if standing[offset] is some(agreed) {
+      bed == agreed
+    } else if bed is some(host) {
+      any at in 0..hosts.size { hosts[at] == host and (old grid)[offset][at] != :closed }
+    }
+  }
+
+  for offset, bed in standing {
+    invariant grid.size == standing.size and every night, row in grid {
+      row.size == hosts.size and if standing[night] is none { row == (old grid)[night] }
+    }
+
+    if bed is some(agreed) {
+      grid[offset] = hosts.map(host => if host == agreed { :open } else { :closed })
+    }
+  }
+
+  columns = path.best_path(grid)
   List.filled_by(columns.size, offset => standing[offset] else columns[offset].map(at => hosts[at]))
 }
 
@@ -170,29 +208,45 @@ proof fn room_has_a_bed(
   can_move: fn(AbsenceId) -> Bool,
 ) {
   require board.rooms.get(night) is some(rooms) and rooms.get(host) == room
-  require room.guests.count(guest => not can_move(guest)) < room.limit
-  require every guest in room.guests { can_move(guest) or not board.problem.are_apart(id, guest) }
+  require room.guests.count(guest => not can_move(guest) or stands(board.problem, guest, night))
+    < room.limit
+  require every guest in room.guests {
+    if board.problem.are_apart(id, guest) {
+      can_move(guest) and not stands(board.problem, guest, night)
+    }
+  }
+
   claim could_take(board.problem, board.routes, id, night, host, guest => can_move(guest))
 
   moves.list_counts_ids(
     room.guests,
     board.routes.size,
-    guest => host_on(board.problem, board.routes, guest, night) == host and not can_move(guest),
+    guest => host_on(board.problem, board.routes, guest, night) == host
+      and (not can_move(guest) or stands(board.problem, guest, night)),
   )
 }
 
-fn Board.vacancy(self, id: AbsenceId, room: Room, can_move: fn(AbsenceId) -> Bool) -> Vacancy {
+fn Board.vacancy(
+  self,
+  id: AbsenceId,
+  night: Night,
+  room: Room,
+  can_move: fn(AbsenceId) -> Bool,
+) -> Vacancy {
   claim if result != :closed {
-    room.guests.count(guest => not can_move(guest)) < room.limit
-      and every guest in room.guests { can_move(guest) or not @problem.are_apart(id, guest) }
+    room.guests.count(guest => not can_move(guest) or stands(@problem, guest, night)) < room.limit
+      and every guest in room.guests {
+        if @problem.are_apart(id, guest) { can_move(guest) and not stands(@problem, guest, night) }
+      }
   }
 
   var staying = 0, has_clash = false
   for guest in room.guests {
+    must_stay = not can_move(guest) or @problem.is_standing(guest, night)
     if @problem.must_part(id, guest) {
-      if not can_move(guest) { return :closed }
+      if must_stay { return :closed }
       has_clash = true
-    } else if not can_move(guest) {
+    } else if must_stay {
       staying += 1
     }
   }

@@ -236,7 +236,7 @@ fn Branch.move_into(
   take pushed_by: List<Size?>,
   problem: ProofOnly<Problem>,
 ) {
-  proved require last < @beds.size and suits(problem, @beds[last].absence, spare)
+  proved require could_have(problem, @beds, last, spare)
   proved require are_suited(problem, @beds, pushed_by)
   claim is_rearrangement(@beds, old @beds) and @bans == old @bans
   claim every host: HostId {

@@ -1,6 +1,6 @@
 // What "No plan can cover more nights" means, and why it's enough to fill each night by itself.
 import ./nights { Night }
-import ./one_night { Bed, are_night_of, covered_count, is_fullest_on }
+import ./one_night { Bed, are_night_of, covered_count, is_fullest_on, is_rearrangement }
 import ./problem { Problem }
 import ./rules { Route, accounts_for_every_night, host_on, obeys_rules }
 import ./score { uncovered_nights }
@@ -26,7 +26,7 @@ pub spec fn covered_on(problem: Problem, routes: [Route], night: Int) -> Int {
 }
 
 pub proof fn fullest_beds_cover_most(problem: Problem, routes: [Route], night: Night, beds: [Bed]) {
-  require accounts_for_every_night(problem, routes), are_night_of(problem, routes, night, beds)
+  require obeys_rules(problem, routes), are_night_of(problem, routes, night, beds)
   require is_fullest_on(problem, night, beds)
   claim covers_most_on(problem, routes, night)
 
@@ -36,6 +36,12 @@ pub proof fn fullest_beds_cover_most(problem: Problem, routes: [Route], night: N
   } by {
     rival = beds.map(bed => Bed { ..bed, host: host_on(problem, other, bed.absence, night) })
     one_night.each_night_obeys_rules(problem, other, night, rival)
+    prove every bed in beds {
+      if bed.is_standing { host_on(problem, other, bed.absence, night) == bed.host }
+    }
+
+    prove is_rearrangement(rival, beds)
+    beds_count_the_covered(problem, other, night, rival)
   }
 }
 

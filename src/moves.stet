@@ -13,7 +13,8 @@ pub spec fn stands(problem: Problem, id: Int, night: Int) -> Bool {
   host_on(problem, problem.standing, id, night) is not none
 }
 
-// The home would have a bed for this absence if the guests that `can_move` left.
+// The home would have a bed for this absence if the guests that `can_move` left. One that's
+// standing never does.
 pub spec fn could_take(
   problem: Problem,
   routes: [Route],
@@ -23,14 +24,16 @@ pub spec fn could_take(
   can_move: fn(Int) -> Bool,
 ) -> Bool {
   home = problem.homes.get(host) else return false
-  staying = range_list(0, routes.size)
-    .count(guest => host_on(problem, routes, guest, night) == host and not can_move(guest))
+  staying = range_list(0, routes.size).count(
+    guest => host_on(problem, routes, guest, night) == host
+      and (not can_move(guest) or stands(problem, guest, night))
+  )
 
   home.free.any(span => span.has(night))
     and staying < home.limit
     and every guest in 0..routes.size {
       if host_on(problem, routes, guest, night) == host and problem.are_apart(id, guest) {
-        can_move(guest)
+        can_move(guest) and not stands(problem, guest, night)
       }
     }
 }
@@ -103,6 +106,21 @@ pub proof fn placing_is_safe(problem: Problem, routes: [Route], id: AbsenceId, r
   claim obeys_rules(problem, routes.with_item_at(id, route))
 }
 
+pub proof fn one_more_bed_is_safe(
+  problem: Problem,
+  routes: [Route],
+  id: AbsenceId,
+  night: Int,
+  host: HostId,
+) {
+  require obeys_rules(problem, routes), problem.is_away(id, night), not stands(problem, id, night)
+  require problem.absences[id].suitable_hosts.has(host), can_take(problem, routes, id, night, host)
+  claim obeys_rules(
+    problem,
+    routes.with_item_at(id, routes[id].with_item_at(night - problem.absences[id].span.first, host)),
+  )
+}
+
 // A list that has every id that passes a test has at least that many.
 pub proof fn list_counts_ids(ids: [Size], count: Int, is_wanted: fn(Int) -> Bool) {
   require every id in 0..count {
@@ -112,4 +130,33 @@ pub proof fn list_counts_ids(ids: [Size], count: Int, is_wanted: fn(Int) -> Bool
   claim range_list(0, count).count(is_wanted) <= ids.count(id => is_wanted(id))
 
   pigeonhole(range_list(0, count).filter(is_wanted), id => id, ids.filter(id => is_wanted(id)))
+}
+
+pub proof fn list_counts_guests(
+  problem: Problem,
+  routes: [Route],
+  host: HostId,
+  night: Int,
+  guests: [AbsenceId],
+) {
+  require guests.all_distinct(guest => guest), routes.size == problem.absences.size
+  require every id: AbsenceId {
+    guests.has(id) == (host_on(problem, routes, id, night) == host)
+  }
+
+  claim guests.size == guest_count(problem, routes, host, night)
+
+  here = range_list(0, routes.size).filter(id => host_on(problem, routes, id, night) == host)
+  prove every guest in guests { host_on(problem, routes, guest, night) == host }
+  prove every guest in guests {
+    guest < routes.size and range_list(0, routes.size)[guest] == guest
+  }
+
+  prove every id in 0..routes.size {
+    here.has(id) == (host_on(problem, routes, id, night) == host)
+  }
+
+  prove every guest in guests { here.has(guest) }
+  pigeonhole(guests, id => id, here)
+  pigeonhole(here, id => id, guests)
 }

@@ -38,6 +38,12 @@ pub type Problem {
     @standing[id].size == absence.span.last - absence.span.first + 1
   }
 
+  claim every route in @standing {
+    every bed in route {
+      if bed is some(host) { host < @homes.size }
+    }
+  }
+
   claim @has_standing == @standing.any(route => route.any(bed => bed is not none))
 
 // The problem says just what the roster does, apart from suitability.
@@ -112,16 +118,20 @@ pub fn uncovered_route(absence: Absence) -> Route { List.filled(absence.span.nig
 // Makes every bed in a valid plan a standing one.
 pub fn Problem.set_standing(edit self, take routes: List<Route>) {
   proved require obeys_rules(self, routes)
+  claim @standing == old routes and @homes == old @homes and @absences == old @absences
 
   @has_standing = routes.any(route => route.any(bed => bed is not none))
   @standing = routes
 }
 
 pub fn Problem.is_standing(self, id: AbsenceId, night: Night) -> Bool {
+  claim never panics
   claim result == (host_on(self, @standing, id, night) is not none)
 
   // The search's inner loop asks this, and the first test usually saves it the lookup.
-  @has_standing and @standing[id][night - @absences[id].span.first] is not none
+  if not @has_standing { return false }
+  absence = @absences.get(id) else return false
+  absence.span.has(night) and @standing[id][night - absence.span.first] is not none
 }
 
 pub fn Home.is_free(self, night: Int) -> Bool { @free.any(span => span.has(night)) }
@@ -148,6 +158,9 @@ pub spec fn Problem.is_away(self, id: Int, night: Int) -> Bool {
 }
 
 pub fn Problem.absences_of(self, puppy: PuppyId) -> List<AbsenceId> {
+  claim every id in result { id < @absences.size }
+  claim every id, absence in @absences { result.has(id) == (absence.puppy == puppy) }
+
   var ids = List<AbsenceId>()
   for id, absence in @absences {
     if absence.puppy == puppy { ids.push(id) }

@@ -29,7 +29,10 @@ pub spec fn is_as_good(draft: Board, before: Board) -> Bool {
 
 pub fn improve(edit draft: Board) {
   proved require obeys_rules(draft.problem, draft.routes)
+  claim never panics except [Score.of_routes]
   claim is_as_good(draft, old draft)
+
+  prove draft.routes.size == draft.problem.absences.size
 
   // What each absence would get if it had the homes to itself, apart from the standing beds.
   ideals = List.filled_by(draft.routes.size, id => {
@@ -53,6 +56,7 @@ pub fn improve(edit draft: Board) {
 // got worse. A tie is kept, since it may open the way for a later chain.
 fn try_chain(edit draft: Board, first: AbsenceId, edit rng: Rng) {
   proved require obeys_rules(draft.problem, draft.routes) and first < draft.routes.size
+  claim never panics except [Score.of_routes]
   claim is_as_good(draft, old draft)
 
   pushes = rng.between(1, max_pushes)
@@ -111,6 +115,7 @@ fn make_room(
   edit chain: List<Lifted>,
   edit rng: Rng,
 ) {
+  proved require keeps_standing_nights(draft.problem, draft.routes)
   proved require fits_around(chain, draft.problem, draft.routes, id, route)
   claim has_only_lifted(chain, draft, old chain, old draft)
   claim fits(draft.problem, draft.routes, id, route)
@@ -139,6 +144,7 @@ fn clear_bed(
   edit rng: Rng,
 ) {
   proved require draft.problem.is_away(id, night)
+    and keeps_standing_nights(draft.problem, draft.routes)
   proved require can_clear(chain, draft.problem, draft.routes, id, night, host)
   claim has_only_lifted(chain, draft, old chain, old draft)
   claim can_take(draft.problem, draft.routes, id, night, host)
@@ -152,6 +158,8 @@ fn clear_bed(
     })
 
     rival = rng.choice(rivals) else break
+    prove not chain.any(lifted => lifted.id == rival) and rival < draft.routes.size
+    prove draft.routes[rival] == (old draft.routes)[rival]
     chain.push(Lifted { id: rival, old_route: draft.lift(rival) })
   }
 }

@@ -24,6 +24,7 @@ spec fn are_waiting(chain: [Lifted], placed: Int, draft: Board) -> Bool {
 // All that has changed is that more absences were lifted, and added to the chain.
 spec fn has_only_lifted(chain: [Lifted], draft: Board, old_chain: [Lifted], before: Board) -> Bool {
   draft.problem == before.problem
+    and keeps_standing_nights(draft.problem, draft.routes)
     and old_chain.is_prefix_of(chain)
     and is_part_of(draft.problem, draft.routes, before.routes)
     and are_waiting(chain, old_chain.size, draft)
@@ -45,9 +46,7 @@ spec fn can_clear(
   night: Int,
   host: HostId,
 ) -> Bool {
-  could_take(problem, routes, id, night, host, guest => {
-    not chain.any(lifted => lifted.id == guest) and not stands(problem, guest, night)
-  })
+  could_take(problem, routes, id, night, host, guest => not chain.any(lifted => lifted.id == guest))
 }
 
 // The route keeps its standing beds. Each of the others is in a suitable home, and can be cleared.
