@@ -242,12 +242,11 @@ fn Board.vacancy(
 
   var staying = 0, has_clash = false
   for guest in room.guests {
-    must_stay = not can_move(guest) or @problem.is_standing(guest, night)
-    if @problem.must_part(id, guest) {
-      if must_stay { return :closed }
-      has_clash = true
-    } else if must_stay {
+    if not can_move(guest) or @problem.is_standing(guest, night) {
       staying += 1
+      if staying >= room.limit or @problem.must_part(id, guest) { return :closed }
+    } else if @problem.must_part(id, guest) {
+      has_clash = true
     }
   }
 
