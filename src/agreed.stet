@@ -14,9 +14,21 @@ pub fn Entry.span(self) -> Span {
   Span { first: @first_night.day_number(), last: @last_night.day_number() }
 }
 
+// No two entries give one puppy the same night.
+pub spec fn repeat_no_night(entries: [Entry]) -> Bool {
+  every later in 0..entries.size {
+    every earlier in 0..later {
+      as_read(entries[earlier].puppy) != as_read(entries[later].puppy)
+        or entries[earlier].last_night.day_number() < entries[later].first_night.day_number()
+        or entries[later].last_night.day_number() < entries[earlier].first_night.day_number()
+    }
+  }
+}
+
 pub data InvalidStays { message: Text }
 
 pub fn parse(source: [u8]) -> List<Entry> {
+  claim if succeeds { repeat_no_night(result) }
   claim if succeeds {
     every entry in result {
       entry.last_night.day_number() - entry.first_night.day_number() < 3653
@@ -37,8 +49,15 @@ pub fn parse(source: [u8]) -> List<Entry> {
 }
 
 fn check_no_night_repeats(entries: [Entry]) {
+  claim if succeeds { repeat_no_night(entries) }
+
   var by_puppy = Map<Text, List<Span>>()
-  for entry in entries {
+  for at, entry in entries {
+    invariant repeat_no_night(entries[..at])
+    invariant every done in entries[..at] {
+      by_puppy.get(as_read(done.puppy)) is some(spans) and spans.has(done.span())
+    }
+
     span = entry.span()
     edit earlier = by_puppy.get_or_insert(as_read(entry.puppy), [])
     if earlier.first_where(other => other.overlaps(span)) is some(other) {

@@ -23,6 +23,8 @@ Options is cli.Cli { roster_file as "ROSTER", agreed_file as "--agreed FILE" }
 data OldPlanBrokeRules {}
 
 fn plan_and_report(school: Roster, entries: List<Entry>?, only_stays: Bool) -> Text {
+  proved require if entries is some(all) { agreed.repeat_no_night(all) }
+
   var to_solve = Problem.from_roster(school)
   verdicts = entries.map(all => standing.judge(school, edit to_solve, all))
   old_routes = OldModule.place_night_by_night(school, school.trips(), to_solve.standing)
