@@ -37,9 +37,52 @@ No plan can cover more nights with these hosts.
 
 A handover is a change of place during an absence, even into or out of an uncovered stretch.
 
-It exits with 0 if it printed the plans, even with uncovered nights, 1 for a mistake in the roster, 2
-for a wrong command line, an unreadable file or a missing main.foreign, and 3 if the old module's plan
-broke a rule or the output was lost. Any other fault in the Python is a panic, which exits with 101.
+It exits with 0 if it printed the plans, even with uncovered nights, 1 for a mistake in the roster or
+the agreed stays, 2 for a wrong command line, an unreadable file or a missing main.foreign, and 3 if the
+old module's plan broke a rule or the output was lost. Any other fault in the Python is a panic, which
+exits with 101.
+
+## Keeping what families have agreed
+A small change to the roster can move many puppies, so save the plan once families have been told.
+
+1. **Save.** `--stays` prints the whole-stay plan's stays as a JSON list, instead of the report.
+
+       cp examples/july.json roster.json
+       tmp/main roster.json --stays > agreed.json
+
+2. **Change the roster.** Say that Patel's `free` dates now begin on 2027-07-06.
+3. **Replan.** Both plans keep every agreed night that still stands, and two more tables say whom to ring.
+
+       tmp/main roster.json --agreed agreed.json
+
+4. **Save again,** once they've agreed. Use a new file, since `> agreed.json` would empty the old one
+   before it's read. Only the report says what wasn't kept, so don't skip step 3.
+
+       tmp/main roster.json --agreed agreed.json --stays > new.json && mv new.json agreed.json
+
+The tables in step 3 are:
+
+```text
+AGREED BUT NOT KEPT
+Puppy  First night  Last night  Nights  Host   Reason
+Alfie  2027-07-03   2027-07-05       3  Patel  host not free
+
+STILL TO AGREE
+Host   Puppy  First night  Last night  Nights
+Baker  Alfie  2027-07-03   2027-07-05       3
+```
+
+You can also write or edit the list by hand. Each entry looks like this:
+
+    {"puppy":"Alfie","host":"Patel","first_night":"2027-07-03","last_night":"2027-07-12"}
+
+Names match the roster's if they read the same, whatever their case or spacing. An entry may last for at
+most ten years, and no two may give one puppy the same night.
+
+Entries are judged in the file's order, night by night. A night stands unless one of these reasons
+applies, and the first is given: `no such puppy`, `not away`, `no such host`, `not suitable`,
+`host not free`, `host full` or `kept apart`. The last two count earlier entries' standing nights. A
+standing night is kept even where that costs cover or handovers, so delete an entry to let it move.
 
 ## The roster
 It's a JSON file like [examples/july.json](examples/july.json). Fields in brackets are optional.
@@ -66,20 +109,28 @@ the first on the list. The new one (src/planner.stet) has three steps:
 3. A puppy with a poor path takes a better one, and those that it pushes out are replanned in turn. The
    change is undone if the plan as a whole got worse (src/replan.stet).
 
+Both methods place the standing nights first (src/standing.stet finds them), and never move them.
+
 A year for 1,200 puppies takes a second or two with 600 hosts, and up to a minute with only 150.
 
 ## What's proved, checked and tested
 Here "suitable" means passed by the old module, and the roster is what was read from the file.
 
 **Proved**
-- No roster is accepted with an `away` entry of over ten years (src/roster.stet).
+- No roster is accepted with an `away` entry of over ten years (src/roster.stet). No agreed stays
+  are accepted with such an entry, or with two that give one puppy the same night (src/agreed.stet).
 - Planning starts from just what the roster says. Joining a puppy's dates into absences never loses,
   adds or repeats a night. Each absence has the right puppy, keep-apart list and suitable hosts, and
   each home has its own limit and free nights (src/roster.stet, src/problem.stet).
+- Each agreed night either stands, with its agreed host, or gets one reason. It only gets a reason if
+  it couldn't be added to the standing nights within the rules. No other night stands, and the standing
+  nights obey the rules by themselves (src/standing.stet). Matching names, and which reason is given,
+  are only tested.
 - The whole-stay search only makes plans that obey these rules (src/rules.stet):
   - Each night away has exactly one host or is flagged as uncovered.
   - No home exceeds its limit, or hosts puppies that must be kept apart.
   - Each host is free that night, and suitable.
+  - Every standing night is spent with its agreed host.
 - That search never panics, unless a total passes 2^63. The proof doesn't cover running out of memory,
   or say that the search ends.
 - The whole-stay plan never has more uncovered nights in total than the old method's. It only has more
@@ -88,7 +139,8 @@ Here "suitable" means passed by the old module, and the roster is what was read 
   (src/most_nights.stet).
 - Splitting an absence into stays never loses, adds or repeats a night, and each stay has its nights'
   host. A new stay begins only where the place changes, so the stays have just the handovers that the
-  totals count (src/plan.stet).
+  totals count (src/plan.stet). Splitting an agreed entry into runs with one reason never loses, adds
+  or repeats a night either (src/nights.stet).
 
 **Checked on every run**
 - Both plans obey the rules above, before either is printed. The check is proved to accept exactly the
@@ -96,12 +148,17 @@ Here "suitable" means passed by the old module, and the roster is what was read 
 - The suitability check answers for every absence, and names only hosts in the roster.
 
 **Only tested**
-- The Python, including who is suitable, and reading the roster's file and refusing its mistakes.
+- The Python, including who is suitable, and reading both files and refusing their other mistakes.
 - Turning stays, totals and the last line into text. A script checks the rules, with each puppy's age,
   on what's printed for two large schools.
+- The two tables about agreed stays, and what `--stays` prints. The tables are compared night by night
+  with a slow model, on random agreements. A script saves two schools' plans, has a tenth of their hosts
+  drop out, and checks that no other agreed night moves.
 - That the search does find the fullest cover, since one that always gave up would meet the proof. What
   the command prints is compared with an exhaustive search of small rosters, which have litters and
-  young puppies, and with a maximum flow for up to six litters of ten. If `keep_apart` groups overlap,
-  the search can give up, even on 15 puppies, and the report says so.
+  young puppies, with and without agreed stays. With none, it's also compared with a maximum flow for up
+  to six litters of ten. If `keep_apart` groups overlap, the search can give up, even on 15 puppies, and
+  the report says so.
 - That handovers are few. They aren't always the fewest possible, but over 100 small schools their total
-  is within 1% of that. A large school with no beds to spare can get several where none are needed.
+  is within 1% of that, with or without agreed stays. A large school with no beds to spare can get
+  several where none are needed.
