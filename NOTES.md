@@ -33,7 +33,7 @@ None.
   night that isn't standing.
 - Two agreed entries are for one puppy if its names read the same, even if it isn't in the roster. If
   they share a night, the error spells the name as the later one does.
-- An agreed night in the year 0 is `not away`, and one with the host UNCOVERED is `no such host`.
+- An agreed entry in the year 0, or with the host UNCOVERED, isn't a mistake. Its nights just don't stand.
 - If both files are at fault, only the roster's fault is reported.
 - `--stays` spells names as the roster does, and joins agreed and new nights with one host into one stay.
 - Absences are printed in order of their first nights, and then in the roster's order.

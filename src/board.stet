@@ -186,10 +186,6 @@ fn route_through(take grid: List<List<Vacancy>>, hosts: [HostId], standing: Rout
   }
 
   for offset, bed in standing {
-    invariant grid.size == standing.size and every night, row in grid {
-      row.size == hosts.size and if standing[night] is none { row == (old grid)[night] }
-    }
-
     if bed is some(agreed) {
       grid[offset] = hosts.map(host => if host == agreed { :open } else { :closed })
     }

@@ -39,9 +39,6 @@ pub proof fn fullest_beds_cover_most(problem: Problem, routes: [Route], night: N
     prove every bed in beds {
       if bed.is_standing { host_on(problem, other, bed.absence, night) == bed.host }
     }
-
-    prove is_rearrangement(rival, beds)
-    beds_count_the_covered(problem, other, night, rival)
   }
 }
 

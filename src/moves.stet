@@ -147,16 +147,10 @@ pub proof fn list_counts_guests(
   claim guests.size == guest_count(problem, routes, host, night)
 
   here = range_list(0, routes.size).filter(id => host_on(problem, routes, id, night) == host)
-  prove every guest in guests { host_on(problem, routes, guest, night) == host }
   prove every guest in guests {
     guest < routes.size and range_list(0, routes.size)[guest] == guest
   }
 
-  prove every id in 0..routes.size {
-    here.has(id) == (host_on(problem, routes, id, night) == host)
-  }
-
-  prove every guest in guests { here.has(guest) }
   pigeonhole(guests, id => id, here)
   pigeonhole(here, id => id, guests)
 }

@@ -30,6 +30,7 @@ pub fn plan_whole_stays(baseline: Plan) -> Outcome {
     uncovered_nights(result.plan.routes) < uncovered_nights(baseline.routes)
   }
 
+  // The baseline has all the standing beds, so they're a valid plan to start from.
   proof moves.lifting_is_safe(baseline.problem, baseline.problem.standing, baseline.routes)
   planned = finished(first_draft(baseline.problem))
   if not baseline.score().is_better_than(planned.plan.score()) { return planned }

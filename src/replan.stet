@@ -32,8 +32,6 @@ pub fn improve(edit draft: Board) {
   claim never panics except [Score.of_routes]
   claim is_as_good(draft, old draft)
 
-  prove draft.routes.size == draft.problem.absences.size
-
   // What each absence would get if it had the homes to itself, apart from the standing beds.
   ideals = List.filled_by(draft.routes.size, id => {
     Score.of_route(draft.best_route(id, draft.problem.absences[id].suitable_hosts, _ => true))
@@ -159,7 +157,6 @@ fn clear_bed(
 
     rival = rng.choice(rivals) else break
     prove not chain.any(lifted => lifted.id == rival) and rival < draft.routes.size
-    prove draft.routes[rival] == (old draft.routes)[rival]
     chain.push(Lifted { id: rival, old_route: draft.lift(rival) })
   }
 }

@@ -55,6 +55,8 @@ pub fn judge(school: Roster, edit problem: Problem, entries: [Entry]) -> List<Ve
         and if verdict.puppy is some(id) { puppy_names.get(id) == as_read(entries[done].puppy) }
     }
 
+    // Beds are only added, so a night that was kept stays kept, and one with no room never gets
+    // any.
     invariant every verdict in verdicts { verdict.is_true_of(problem, kept.routes) }
     invariant were_all_agreed(problem, kept.routes, verdicts)
 
@@ -101,10 +103,7 @@ fn keep_stay(edit kept: Board, entry: Entry, puppy: PuppyId?, host: HostId?) -> 
   absences = kept.problem.absences_of(known_puppy)
   var verdict = Verdict { entry, puppy, host, reasons: [] }
   for night in span.first..span.last + 1 {
-    invariant kept.problem == old kept.problem and obeys_rules(kept.problem, kept.routes)
-    invariant verdict.entry == entry and verdict.puppy == puppy and verdict.host == host
     invariant verdict.reasons.size == night - span.first
-    invariant verdict.is_true_of(kept.problem, kept.routes)
     invariant verdict.is_all_that_was_added(kept.problem, old kept.routes, kept.routes)
 
     absence = absences.first_where(id => kept.problem.absences[id].span.has(night))

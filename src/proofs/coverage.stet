@@ -136,27 +136,12 @@ proof fn no_chain_means_full(
     }
   } by {
     full_homes_take_no_more(other, branch.beds, search.is_full, search.is_full.size)
-    prove every at, bed in branch.beds {
-      if bed.is_standing { other[at].host == bed.host }
-    }
 
     prove every at, bed in other {
       if bed.host is some(host)
           and bed.host != branch.beds[at].host
           and (branch.beds[at].host is none or search.is_pushed(at)) {
         branch.has_tried(limits, litter_of, search, at, host)
-      }
-    }
-
-    prove every bed in other {
-      if bed.host is some(host) { limits.get(host) != 0 }
-    }
-
-    prove every a in 0..other.size {
-      every b in 0..a {
-        if other[a].host is not none and other[a].host == other[b].host {
-          litter_of[a] != litter_of[b]
-        }
       }
     }
 

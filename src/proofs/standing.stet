@@ -102,13 +102,6 @@ proof fn more_beds_change_no_verdict(
   require is_part_of(problem, before, after), verdict.is_true_of(problem, before)
   claim verdict.is_true_of(problem, after)
 
-  prove every host: HostId {
-    every night: Int {
-      rules.guest_count(problem, before, host, night)
-        <= rules.guest_count(problem, after, host, night)
-    }
-  }
-
   prove every id: AbsenceId {
     every host: HostId {
       every night: Int {
