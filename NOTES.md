@@ -1,20 +1,27 @@
 # Notes
 
 ## Open questions about the spec
-None.
+- Does `keep_apart` count a puppy that's at home with its raiser? The ticket for `raised_by` doesn't say,
+  but the puppy lives there, so rule 3 is taken to cover it. A host therefore never boards a puppy that's
+  in a group with their own, even if that leaves nights uncovered.
+- Should a host's own puppy count as `dogs` for a guest's `cannot_live_with`? For now it doesn't, just as
+  other guests don't. Suitability goes only by `lives_with`.
 
 ## Rules that must always hold
 1. Each night that a puppy is away, it has exactly one host or is flagged as uncovered.
-2. No home has more puppies on a night than its limit.
-3. Puppies that must be kept apart never spend a night in the same home.
+2. No home has more guests on a night than its limit. A host's own puppy isn't a guest.
+3. Puppies that must be kept apart never spend a night in the same home, even if one of them lives there.
 4. A puppy only stays with a household that passed the old suitability check, and is free that night.
 5. Fewer handovers are never bought with more uncovered nights. The whole-stay plan never has more
    uncovered nights than the old method's, and only has more handovers if it covers more nights.
-6. The report only says that no plan can cover more nights if no plan that obeys rules 1 to 4, and keeps
-   the standing nights, does.
+6. The report only says that no plan can cover more nights if no plan that obeys rules 1 to 4 and 9, and
+   keeps the standing nights, does.
 7. In both plans, every standing night is spent with its agreed host, even where that costs cover or
    handovers. Rules 1 to 5 hold whatever was agreed.
 8. The report lists every agreed night that doesn't stand exactly once, with the first reason that applies.
+9. In both plans, and whatever was agreed, no puppy is sent to a host on a night when a puppy that they
+   raise is away. The host isn't free then, and `raised_by` changes no other free night.
+10. A roster without `raised_by` gets the same answers as before there was such a field, as fast.
 
 ## Other rules
 - Uncovered nights are compared in total. When beds run short, the puppy that goes without may not be
@@ -28,7 +35,10 @@ None.
 - A host can't be named UNCOVERED, in any case, since its stays would read as uncovered nights.
 - A `keep_apart` group needs two or more puppies, each spelled just as it is in `puppies`.
 - A roster is refused if it has an unknown field, a puppy that's away before its birth, or the year 0.
-- A host whose limit is 0 gets no puppies.
+- A host whose limit is 0 gets no guests.
+- A `raised_by` of null is the same as none. A blank one is a mistake, like any name that isn't a host's.
+- An agreed night with a host whose own puppy must be kept from the guest has the reason `kept apart`,
+  unless an earlier reason applies.
 - The same roster and agreed stays always get the same plan, but a small change to either may move any
   night that isn't standing.
 - Two agreed entries are for one puppy if its names read the same, even if it isn't in the roster. If
