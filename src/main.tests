@@ -453,3 +453,12 @@ test "replanning from saved stays changes nothing if the roster is the same" (se
   expect replan(school, agreed.parse(saved)) == 0
   expect Stdout.out.contains("\n\nAGREED BUT NOT KEPT\nNone\n\nSTILL TO AGREE\nNone\n\nTOTALS")
 }
+
+test "a puppy whose raiser isn't a host is named, and nothing is planned" {
+  var school = named(sketch(["..xxxxxxxx", "....xxxx"], ["1".repeat(31)]), "Alfie Bess", "Patel")
+  raiser = each("Okafor", "patel")
+  school.puppies[1].raised_by = raiser
+  expect run_on(json.encode(school)) == 1 and Stdout.out == ""
+  expect Log.lines
+    == ["holiday-cover: puppies: Bess is raised by \"{raiser}\", but no host has that name"]
+}

@@ -19,6 +19,7 @@ pub data Puppy {
   away: List<Dates>,
   cannot_live_with: List<Company> = [],
   needs_fenced_garden: Bool = false,
+  raised_by: Text? = none,  // The host that it lives with whenever it isn't away.
 }
 
 pub data Host {
@@ -63,8 +64,10 @@ pub fn Roster.parse(source: [u8]) -> Roster {
   roster = json.decode_strict<Roster>(source) catch e { fail InvalidRoster { message: "{e}" } }
 
   puppy_names = roster.puppies.map(puppy => puppy.name)
+  host_names = roster.hosts.map(host => host.name)
   check_distinct("puppies", puppy_names)
-  check_host_names(roster.hosts.map(host => host.name))
+  check_host_names(host_names)
+  for puppy in roster.puppies { check_raiser(puppy, host_names) }
   for group in roster.keep_apart { check_group(group, puppy_names) }
   check_dates(roster)
   roster
@@ -122,6 +125,14 @@ fn check_host_names(names: [Name]) {
   check_distinct("hosts", names)
   if names.any(name => as_read(name) == as_read(uncovered_flag)) {
     fail InvalidRoster { message: "hosts: {uncovered_flag} is kept for nights with no host" }
+  }
+}
+
+fn check_raiser(puppy: Puppy, host_names: [Name]) {
+  if puppy.raised_by is some(raiser) and not host_names.any(name => name == raiser) {
+    fail InvalidRoster {
+      message: "puppies: {puppy.name} is raised by {json.quote(raiser)}, but no host has that name",
+    }
   }
 }
 

@@ -97,6 +97,14 @@ test "a mistake in keep_apart is refused" {
   expect complaint("keep_apart", "keep_appart").contains("keep_appart")
 }
 
+test "a raiser has to be spelled just as in hosts" {
+  expect complaint(`"away": []`, `"away": [], "raised_by": ` + each(`"Chen"`, "null")) == "accepted"
+
+  wrong = json.quote(each("Okafor", "chen", "Chen ", "Bess", "UNCOVERED", " ", ""))
+  expect complaint(`"away": []`, `"away": [], "raised_by": ` + wrong)
+    == "puppies: Cleo is raised by {wrong}, but no host has that name"
+}
+
 test "impossible dates and numbers are refused" {
   expect complaint("2027-07-08", "2027-07-04")
     == `"puppies[0].away[0]": last_night is before first_night`
