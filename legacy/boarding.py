@@ -27,6 +27,7 @@ class Household:
     hours_alone: int = 0
     lives_with: frozenset[str] = frozenset()
     has_fenced_garden: bool = False
+    raises: frozenset[str] = frozenset()  # The names of its own puppies.
 
     def is_free(self, night):
         return any(first <= night <= last for first, last in self.free)
@@ -61,6 +62,8 @@ def place_night_by_night(absences, households, keep_apart, standing=()):
     list. Nothing looks ahead, and no puppy is moved to make room for another. `keep_apart` has
     groups of puppies' names, and no two in a group may share a home.
 
+    A household takes no guests while a puppy that it raises is away.
+
     `standing` is laid out like the result, and has the beds that families have agreed to. The
     caller has checked that they fit. Each night they're taken before any other.
     """
@@ -80,10 +83,12 @@ def place_night_by_night(absences, households, keep_apart, standing=()):
             if home is not None:
                 agreed[absences[index].first_night + timedelta(days=offset)][index] = home
 
+    raisers = {name: home.name for home in households for name in home.raises}
     suitable = [[home for home in households if is_suitable(home, absence)] for absence in absences]
     beds = [[] for _ in absences]
     for night in sorted(away):
-        guests = {home.name: set() for home in households if home.is_free(night)}
+        on_holiday = {raisers.get(absences[index].puppy.name) for index in away[night]}
+        guests = {home.name: set() for home in households if home.is_free(night) and home.name not in on_holiday}
 
         def take_first_bed(index, homes):
             name = absences[index].puppy.name

@@ -64,6 +64,32 @@ pub fn merged(spans: [Span]) -> List<Span> {
   joined
 }
 
+// The nights that are in `spans` but not in `removed`.
+pub fn without(spans: [Span], removed: [Span]) -> List<Span> {
+  claim every night: Int {
+    result.any(span => span.has(night))
+      == (spans.any(span => span.has(night)) and not removed.any(span => span.has(night)))
+  }
+
+  var left = merged(spans)
+  for gap in merged(removed) { left = left.flat_map(span => span.around(gap)) }
+  left
+}
+
+// The parts of a span that come before and after a gap.
+fn Span.around(self, gap: Span) -> List<Span> {
+  var parts = List<Span>()
+  if @first < gap.first {
+    parts.push(Span { first: @first, last: min(@last, gap.first - 1) })
+  }
+
+  if gap.last < @last {
+    parts.push(Span { first: max(@first, gap.last + 1), last: @last })
+  }
+
+  parts
+}
+
 pub data Run<T> { value: T, span: Span }
 
 // Splits a span wherever the value changes. There's a value for each night.

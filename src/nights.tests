@@ -16,3 +16,13 @@ test "a span has both of its ends, and a leap day" {
 test "a span is the same after it's written as dates" (nights: Span) {
   expect nights.dates().span() == nights
 }
+
+test "a gap takes both of its ends, and leaves the nights beside it" {
+  expect without([span(1, 9)], [span(7, 7), span(3, 4), span(4, 5)])
+    == [span(1, 2), span(6, 6), span(8, 9)]
+  expect without([span(3, 5)], [each(span(3, 5), span(1, 9))]) == []
+}
+
+test "a gap adds no night, however far away it is" {
+  expect without([span(4, 5)], [span(1, 1), span(8, 9)]) == [span(4, 5)]
+}

@@ -1,4 +1,6 @@
 """The Python side of old_module.stet. It only translates, and boarding.py makes every decision."""
+from collections import defaultdict
+
 import boarding
 
 
@@ -19,6 +21,10 @@ def place_night_by_night(school, trips, standing):
 
 
 def _households(school):
+    raised = defaultdict(list)
+    for puppy in school.puppies:
+        raised[puppy.raised_by].append(puppy.name)
+
     return [
         boarding.Household(
             name=host.name,
@@ -27,6 +33,7 @@ def _households(school):
             hours_alone=host.hours_alone,
             lives_with=frozenset(company.value for company in host.lives_with),
             has_fenced_garden=host.has_fenced_garden,
+            raises=frozenset(raised[host.name]),
         )
         for host in school.hosts
     ]

@@ -54,7 +54,7 @@ pub spec fn Problem.describes(self, school: Roster) -> Bool {
 spec fn Problem.has_hosts_of(self, school: Roster) -> Bool {
   @homes.size == school.hosts.size and every id, host in school.hosts {
     @homes[id].limit == host.limit and every night: Int {
-      @homes[id].free.any(span => span.has(night)) == host.free.any(dates => dates.has(night))
+      @homes[id].free.any(span => span.has(night)) == school.is_free(host, night)
     }
   }
 }
@@ -98,8 +98,11 @@ pub fn Problem.from_roster(school: Roster) -> Problem {
       }
   }
 
-  homes =
-    school.hosts.map(host => Home { limit: host.limit, free: host.free.map(dates => dates.span()) })
+  holidays = school.holidays()
+  homes = school.hosts.map(host => Home {
+    limit: host.limit,
+    free: nights.without(host.free.map(dates => dates.span()), holidays.get(host.name) else []),
+  })
 
   trips = school.trips()
   suitable_hosts = OldModule.suitable_hosts(school, trips)

@@ -2,7 +2,7 @@
 import json { Json }
 import time { Date }
 import unicode
-import ./nights { Dates }
+import ./nights { Dates, Span }
 
 // Positions in the roster's lists.
 pub type PuppyId = Size
@@ -196,6 +196,30 @@ pub spec fn are_separate(a: Trip, b: Trip) -> Bool {
   a.puppy != b.puppy
     or a.dates.last_night.day_number() + 1 < b.dates.first_night.day_number()
     or b.dates.last_night.day_number() + 1 < a.dates.first_night.day_number()
+}
+
+// A host is on holiday whenever a puppy that they raise is away.
+pub spec fn Roster.is_on_holiday(self, host_name: Text, night: Int) -> Bool {
+  @puppies.any(puppy => puppy.raised_by == host_name and puppy.is_away(night))
+}
+
+pub spec fn Roster.is_free(self, host: Host, night: Int) -> Bool {
+  host.free.any(dates => dates.has(night)) and not @is_on_holiday(host.name, night)
+}
+
+// Returns each raiser's holidays, by the host's name.
+pub fn Roster.holidays(self) -> Map<Text, List<Span>> {
+  claim every name: Text, night: Int {
+    (result.get(name) else []).any(span => span.has(night)) == @is_on_holiday(name, night)
+  }
+
+  var holidays = Map<Text, List<Span>>()
+  for puppy in @puppies {
+    raiser = puppy.raised_by else continue
+    holidays.get_or_insert(raiser, []).append(puppy.away.map(dates => dates.span()))
+  }
+
+  holidays
 }
 
 pub spec fn Roster.keeps_apart(self, a: PuppyId, b: PuppyId) -> Bool {

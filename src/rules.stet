@@ -161,7 +161,16 @@ pub proof fn rules_hold_for_the_roster(
   // A host has no guests unless it's free, and never more than its limit.
   claim every id, host in school.hosts {
     guest_count(problem, routes, id, night)
-      <= if host.free.any(dates => dates.has(night)) { host.limit } else { 0 }
+      <= if school.is_free(host, night) { host.limit } else { 0 }
+  }
+
+  // No puppy is sent to an empty house: its host's own puppies are all at home.
+  claim every id in 0..problem.absences.size {
+    if host_on(problem, routes, id, night) is some(host) {
+      every own in school.puppies {
+        if own.raised_by == school.hosts[host].name { not own.is_away(night) }
+      }
+    }
   }
 
   // Two puppies that share a home are in no group together.

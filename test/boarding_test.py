@@ -69,5 +69,10 @@ class Placement(unittest.TestCase):
     def test_an_agreed_bed_counts_as_last_nights(self):
         self.assertEqual(place([away(last=4)], [home(), home("Chen")], standing=["-C--"]), ["BCCC"])
 
+    def test_a_raiser_takes_no_guests_while_any_of_their_own_puppies_is_away(self):
+        absences = [away("Alfie", 1, 6), away("Bess", 2, 3), away("Cleo", 5, 5)]
+        raiser = home(limit=3, raises=frozenset({"Bess", "Cleo"}))
+        self.assertEqual(place(absences, [raiser]), ["B--B-B", "--", "-"])
+
 
 unittest.main()
