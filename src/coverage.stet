@@ -187,7 +187,7 @@ fn Branch.cover_one_more(
     if @beds[at].is_standing { continue }
 
     absence = @beds[at].absence
-    hosts = problem.absences[absence].suitable_hosts
+    hosts = problem.absences[absence].allowed_hosts
     for tried, host in hosts {
       invariant search.is_sound(problem, limits, @beds)
       invariant every done in hosts[..tried] { @has_tried(limits, litter_of, search, at, done) }

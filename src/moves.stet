@@ -71,14 +71,14 @@ pub spec fn are_rivals(
     or can_take(problem, routes, id, night, host)
 }
 
-// The route keeps its standing beds, and each of the others is in a suitable home that can take it.
+// The route keeps its standing beds, and each of the others is in an allowed home that can take it.
 pub spec fn fits(problem: Problem, routes: [Route], id: AbsenceId, route: Route) -> Bool {
   absence = problem.absences.get(id) else return false
   route.size == absence.span.last - absence.span.first + 1 and every offset, bed in route {
     if problem.standing[id][offset] is some(agreed) {
       bed == agreed
     } else if bed is some(host) {
-      absence.suitable_hosts.has(host)
+      absence.allowed_hosts.has(host)
         and can_take(problem, routes, id, absence.span.first + offset, host)
     }
   }
@@ -114,7 +114,7 @@ pub proof fn one_more_bed_is_safe(
   host: HostId,
 ) {
   require obeys_rules(problem, routes), problem.is_away(id, night), not stands(problem, id, night)
-  require problem.absences[id].suitable_hosts.has(host), can_take(problem, routes, id, night, host)
+  require problem.absences[id].allowed_hosts.has(host), can_take(problem, routes, id, night, host)
   claim obeys_rules(
     problem,
     routes.with_item_at(id, routes[id].with_item_at(night - problem.absences[id].span.first, host)),

@@ -26,7 +26,7 @@ pub spec fn are_within_limits(problem: Problem, limits: [Int], beds: [Bed]) -> B
 
 pub spec fn suits(problem: Problem, absence: AbsenceId, host: Int) -> Bool {
   problem.absences.get(absence) is some(found)
-    and any suitable in found.suitable_hosts { suitable == host }
+    and any suitable in found.allowed_hosts { suitable == host }
 }
 
 pub spec fn guest_count(beds: [Bed], host: Int) -> Int {

@@ -50,7 +50,7 @@ fn first_draft(problem: Problem) -> Board {
   for id, absence in problem.absences {
     invariant draft.problem == problem and obeys_rules(problem, draft.routes)
 
-    route = draft.best_route(id, absence.suitable_hosts, _ => false)
+    route = draft.best_route(id, absence.allowed_hosts, _ => false)
     proof moves.placing_is_safe(problem, draft.routes, id, route)
     draft.set_route(id, route)
   }

@@ -12,7 +12,7 @@ pub data Home { limit: Limit, free: List<Span> }
 pub data Absence {
   puppy: PuppyId,
   span: Span,
-  suitable_hosts: List<HostId>,
+  allowed_hosts: List<HostId>,
   apart_from: List<PuppyId>,
 }
 
@@ -25,7 +25,7 @@ pub type Problem {
   pub readonly has_standing: Bool,
 }
   claim every absence in @absences {
-    every host in absence.suitable_hosts { host < @homes.size }
+    every host in absence.allowed_hosts { host < @homes.size }
   }
 
   // Keeping apart goes both ways, and no puppy is kept from itself.
@@ -94,7 +94,7 @@ pub fn Problem.from_roster(school: Roster) -> Problem {
       and every id, absence in result.absences {
         trips[id].puppy == absence.puppy
           and trips[id].dates.span() == absence.span
-          and absence.suitable_hosts == passed[id]
+          and absence.allowed_hosts == passed[id]
       }
   }
 
@@ -109,7 +109,7 @@ pub fn Problem.from_roster(school: Roster) -> Problem {
   absences = List.filled_by(trips.size, id => Absence {
     puppy: trips[id].puppy,
     span: trips[id].dates.span(),
-    suitable_hosts: suitable_hosts[id],
+    allowed_hosts: suitable_hosts[id],
     apart_from: school.apart_from(trips[id].puppy),
   })
 

@@ -34,7 +34,7 @@ pub fn improve(edit draft: Board) {
 
   // What each absence would get if it had the homes to itself, apart from the standing beds.
   ideals = List.filled_by(draft.routes.size, id => {
-    Score.of_route(draft.best_route(id, draft.problem.absences[id].suitable_hosts, _ => true))
+    Score.of_route(draft.best_route(id, draft.problem.absences[id].allowed_hosts, _ => true))
   })
 
   var rng = random.new(seed)
@@ -72,7 +72,7 @@ fn try_chain(edit draft: Board, first: AbsenceId, edit rng: Rng) {
     invariant are_waiting(chain, placed, draft)
 
     id = chain[placed].id
-    var hosts = copy draft.problem.absences[id].suitable_hosts
+    var hosts = copy draft.problem.absences[id].allowed_hosts
     rng.shuffle(edit hosts)
     if id == first { hosts.retain(_ => rng.chance(0.8)) }
 
@@ -186,7 +186,7 @@ fn replan_alone(edit draft: Board, id: AbsenceId) -> Bool {
 
   old_route = draft.lift(id)
   proof moves.lifting_is_safe(draft.problem, draft.routes, old draft.routes)
-  route = draft.best_route(id, draft.problem.absences[id].suitable_hosts, _ => false)
+  route = draft.best_route(id, draft.problem.absences[id].allowed_hosts, _ => false)
   proof moves.placing_is_safe(draft.problem, draft.routes, id, route)
   is_better = Score.of_route(route).is_better_than(Score.of_route(old_route))
   draft.set_route(id, if is_better { route } else { old_route })

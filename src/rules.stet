@@ -7,7 +7,7 @@ pub type Route = List<HostId?>
 
 pub spec fn obeys_rules(problem: Problem, routes: [Route]) -> Bool {
   accounts_for_every_night(problem, routes)
-    and uses_suitable_free_homes(problem, routes)
+    and uses_allowed_free_homes(problem, routes)
     and stays_within_limits(problem, routes)
     and keeps_puppies_apart(problem, routes)
     and keeps_standing_nights(problem, routes)
@@ -19,11 +19,11 @@ pub spec fn accounts_for_every_night(problem: Problem, routes: [Route]) -> Bool 
   }
 }
 
-spec fn uses_suitable_free_homes(problem: Problem, routes: [Route]) -> Bool {
+spec fn uses_allowed_free_homes(problem: Problem, routes: [Route]) -> Bool {
   every id, absence in problem.absences {
     every night: Int {
       if host_on(problem, routes, id, night) is some(host) {
-        absence.suitable_hosts.has(host)
+        absence.allowed_hosts.has(host)
           and host < problem.homes.size
           and problem.homes[host].free.any(span => span.first <= night <= span.last)
       }
@@ -95,7 +95,7 @@ spec fn bed_obeys_rules(problem: Problem, routes: [Route], id: AbsenceId, night:
   host = bed else return true
   home = problem.homes.get(host) else return false
   absence = problem.absences[id]
-  absence.suitable_hosts.has(host)
+  absence.allowed_hosts.has(host)
     and home.free.any(span => span.first <= night <= span.last)
     and guest_count(problem, routes, host, night) <= home.limit
     and every other_id, other in problem.absences {
@@ -127,7 +127,7 @@ fn is_valid_bed(problem: Problem, routes: [Route], id: AbsenceId, night: Int) ->
   if problem.standing[id][offset] is some(agreed) and routes[id][offset] != agreed { return false }
   host = routes[id][offset] else return true
   home = problem.homes.get(host) else return false
-  if not absence.suitable_hosts.has(host) or not home.is_free(night) { return false }
+  if not absence.allowed_hosts.has(host) or not home.is_free(night) { return false }
 
   var guests = 0
   for other_id, other in problem.absences {

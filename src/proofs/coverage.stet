@@ -105,7 +105,7 @@ spec fn Branch.has_tried_all(
   bed = @beds.get(at) else return false
   absence = problem.absences.get(bed.absence) else return false
   bed.is_standing
-    or every host in absence.suitable_hosts { @has_tried(limits, litter_of, search, at, host) }
+    or every host in absence.allowed_hosts { @has_tried(limits, litter_of, search, at, host) }
 }
 
 // The full homes can take no more. Anywhere else, a puppy that looked for a bed can only replace a

@@ -49,7 +49,7 @@ spec fn can_clear(
   could_take(problem, routes, id, night, host, guest => not chain.any(lifted => lifted.id == guest))
 }
 
-// The route keeps its standing beds. Each of the others is in a suitable home, and can be cleared.
+// The route keeps its standing beds. Each of the others is in an allowed home, and can be cleared.
 spec fn fits_around(
   chain: [Lifted],
   problem: Problem,
@@ -62,7 +62,7 @@ spec fn fits_around(
     if problem.standing[id][offset] is some(agreed) {
       bed == agreed
     } else if bed is some(host) {
-      absence.suitable_hosts.has(host)
+      absence.allowed_hosts.has(host)
         and can_clear(chain, problem, routes, id, absence.span.first + offset, host)
     }
   }

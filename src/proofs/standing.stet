@@ -22,7 +22,7 @@ spec fn has_room(
   night: Int,
 ) -> Bool {
   problem.absences.get(id) is some(absence)
-    and absence.suitable_hosts.has(host)
+    and absence.allowed_hosts.has(host)
     and can_take(problem, routes, id, night, host)
 }
 
