@@ -62,7 +62,8 @@ def place_night_by_night(absences, households, keep_apart, standing=()):
     list. Nothing looks ahead, and no puppy is moved to make room for another. `keep_apart` has
     groups of puppies' names, and no two in a group may share a home.
 
-    A household takes no guests while a puppy that it raises is away.
+    A household takes no guests while a puppy that it raises is away. At home, that puppy uses up
+    no bed, but still has to be kept apart from its groups.
 
     `standing` is laid out like the result, and has the beds that families have agreed to. The
     caller has checked that they fit. Each night they're taken before any other.
@@ -94,7 +95,9 @@ def place_night_by_night(absences, households, keep_apart, standing=()):
             name = absences[index].puppy.name
             for home in homes:
                 here = guests.get(home.name)
-                if here is not None and len(here) < home.limit and here.isdisjoint(apart_from[name]):
+                if here is None or len(here) >= home.limit:
+                    continue
+                if here.isdisjoint(apart_from[name]) and home.raises.isdisjoint(apart_from[name]):
                     here.add(name)
                     beds[index].append(home)
                     return True

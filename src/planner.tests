@@ -46,6 +46,12 @@ test "a puppy moves out for one that it must be kept apart from" {
   expect whole_stays(school) == [[1, 1], [0, 0, 0]]
 }
 
+test "neither method boards a puppy where one that it must be kept from lives" {
+  var school = sketch(["xx", ".."], ["22", "1."], keep_apart: [(0, 1)])
+  school.puppies[1].raised_by = "host 0"
+  expect night_by_night(school) == [[1, none]] and whole_stays(school) == [[1, none]]
+}
+
 test "two handovers are accepted to cover one more night" {
   var school = sketch(["xxx", ".x."], ["111", ".1."])
   school.puppies[1].cannot_live_with = [:cats]

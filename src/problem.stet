@@ -12,7 +12,8 @@ pub data Home { limit: Limit, free: List<Span> }
 pub data Absence {
   puppy: PuppyId,
   span: Span,
-  allowed_hosts: List<HostId>,
+  suitable_hosts: List<HostId>,
+  allowed_hosts: List<HostId>,  // The suitable ones that raise no puppy in `apart_from`.
   apart_from: List<PuppyId>,
 }
 
@@ -25,7 +26,10 @@ pub type Problem {
   pub readonly has_standing: Bool,
 }
   claim every absence in @absences {
-    every host in absence.allowed_hosts { host < @homes.size }
+    every host in absence.suitable_hosts { host < @homes.size }
+      and every host in absence.allowed_hosts {
+        host < @homes.size and absence.suitable_hosts.has(host)
+      }
   }
 
   // Keeping apart goes both ways, and no puppy is kept from itself.
@@ -48,7 +52,10 @@ pub type Problem {
 
 // The problem says just what the roster does, apart from suitability.
 pub spec fn Problem.describes(self, school: Roster) -> Bool {
-  @has_hosts_of(school) and @has_nights_away_of(school) and @has_groups_of(school)
+  @has_hosts_of(school)
+    and @has_nights_away_of(school)
+    and @has_groups_of(school)
+    and @has_raisers_of(school)
 }
 
 spec fn Problem.has_hosts_of(self, school: Roster) -> Bool {
@@ -83,6 +90,15 @@ spec fn Problem.has_groups_of(self, school: Roster) -> Bool {
   }
 }
 
+spec fn Problem.has_raisers_of(self, school: Roster) -> Bool {
+  every absence in @absences {
+    absence.puppy < school.puppies.size and every id, host in school.hosts {
+      absence.allowed_hosts.has(id)
+        == (absence.suitable_hosts.has(id) and not school.is_barred(absence.puppy, host.name))
+    }
+  }
+}
+
 pub fn Problem.from_roster(school: Roster) -> Problem {
   claim result.describes(school)
   claim every route in result.standing { is_uncovered(route) }
@@ -94,7 +110,7 @@ pub fn Problem.from_roster(school: Roster) -> Problem {
       and every id, absence in result.absences {
         trips[id].puppy == absence.puppy
           and trips[id].dates.span() == absence.span
-          and absence.allowed_hosts == passed[id]
+          and absence.suitable_hosts == passed[id]
       }
   }
 
@@ -106,14 +122,25 @@ pub fn Problem.from_roster(school: Roster) -> Problem {
 
   trips = school.trips()
   suitable_hosts = OldModule.suitable_hosts(school, trips)
-  absences = List.filled_by(trips.size, id => Absence {
-    puppy: trips[id].puppy,
-    span: trips[id].dates.span(),
-    allowed_hosts: suitable_hosts[id],
-    apart_from: school.apart_from(trips[id].puppy),
+  absences = List.filled_by(trips.size, id => {
+    apart_from = school.apart_from(trips[id].puppy)
+    Absence {
+      puppy: trips[id].puppy,
+      span: trips[id].dates.span(),
+      suitable_hosts: suitable_hosts[id],
+      allowed_hosts: without_raisers(school, suitable_hosts[id], apart_from),
+      apart_from,
+    }
   })
 
   Problem { homes, absences, standing: absences.map(uncovered_route), has_standing: false }
+}
+
+// Leaves out the hosts that raise a puppy in `apart_from`. No night with them would do, since
+// either that puppy is at home or they're on holiday.
+fn without_raisers(school: Roster, hosts: [HostId], apart_from: [PuppyId]) -> List<HostId> {
+  raisers = Set.of(apart_from.filter_map(id => school.puppies[id].raised_by))
+  hosts.filter(id => not raisers.has(school.hosts[id].name))
 }
 
 pub fn uncovered_route(absence: Absence) -> Route { List.filled(absence.span.night_count(), none) }

@@ -239,3 +239,8 @@ pub fn Roster.apart_from(self, puppy: PuppyId) -> List<PuppyId> {
 
   others
 }
+
+// The host raises a puppy that must be kept apart from this guest.
+pub spec fn Roster.is_barred(self, guest: PuppyId, host_name: Text) -> Bool {
+  any id, own in @puppies { own.raised_by == host_name and @keeps_apart(guest, id) }
+}

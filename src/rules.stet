@@ -173,7 +173,20 @@ pub proof fn rules_hold_for_the_roster(
     }
   }
 
-  // Two puppies that share a home are in no group together.
+  // A guest is in no group with a puppy that lives there.
+  claim every id, guest in problem.absences {
+    if host_on(problem, routes, id, night) is some(host) {
+      every own in school.puppies {
+        if own.raised_by == school.hosts[host].name {
+          not school.keep_apart.any(group => {
+            group.has(school.puppies[guest.puppy].name) and group.has(own.name)
+          })
+        }
+      }
+    }
+  }
+
+  // Two guests that share a home are in no group together.
   claim every a, first in problem.absences {
     every b, second in problem.absences {
       if a != b

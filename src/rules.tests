@@ -36,3 +36,10 @@ test "a plan that moves or drops a standing night is refused" {
   expect is_valid(to_solve, [[0, 1]])
   expect not is_valid(to_solve, [[0, 0]]) and not is_valid(to_solve, [[1, none]])
 }
+
+test "a guest that must be kept from the host's own puppy is refused" {
+  var school = sketch(["x", "x", "."], ["2"], keep_apart: [(0, 2)])
+  school.puppies[2].raised_by = "host 0"
+  to_solve = Problem.from_roster(school)
+  expect is_valid(to_solve, [[none], [0]]) and not is_valid(to_solve, [[0], [none]])
+}

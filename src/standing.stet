@@ -151,11 +151,12 @@ fn keep_night(
 
   id = absence else return :not_away
   host = agreed_host else return :no_such_host
-  if not kept.problem.absences[id].allowed_hosts.has(host) { return :not_suitable }
+  if not kept.problem.absences[id].suitable_hosts.has(host) { return :not_suitable }
   if not kept.problem.homes[host].is_free(night) { return :host_not_free }
 
   guests = kept.guests(night, host)
   if guests.size >= kept.problem.homes[host].limit { return :host_full }
+  if not kept.problem.absences[id].allowed_hosts.has(host) { return :kept_apart }
   if guests.any(guest => kept.problem.must_part(id, guest)) { return :kept_apart }
 
   proof moves.one_more_bed_is_safe(kept.problem, kept.routes, id, night, host)

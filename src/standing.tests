@@ -40,3 +40,14 @@ test "names match if they read the same" {
   entry = Entry { ..agreement(0, 0, "x"), puppy: " PUPPY  0", host: "Ho\u{200b}st\t0" }
   expect reasons_for(sketch(["x"], ["1"]), [entry]) == [[none]]
 }
+
+test "a host's own puppy is only the reason if no earlier one applies" {
+  var school = sketch(["xxx", "x..", ".x."], ["111"], keep_apart: [(0, 1)])
+  school.puppies[1].raised_by = "host 0"
+  expect reasons_for(school, [agreement(2, 0, ".x"), agreement(0, 0, "xxx")])
+    == [[none], [:host_not_free, :host_full, :kept_apart]]
+
+  school.hosts[0].hours_alone = 9
+  expect reasons_for(school, [agreement(0, 0, "xxx")])
+    == [[:not_suitable, :not_suitable, :not_suitable]]
+}

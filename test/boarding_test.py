@@ -74,5 +74,9 @@ class Placement(unittest.TestCase):
         raiser = home(limit=3, raises=frozenset({"Bess", "Cleo"}))
         self.assertEqual(place(absences, [raiser]), ["B--B-B", "--", "-"])
 
+    def test_a_puppy_at_home_takes_no_bed_but_is_kept_apart(self):
+        raiser = home(raises=frozenset({"Cleo"}))
+        self.assertEqual(place([away("Alfie"), away("Bess")], [raiser], [["Alfie", "Cleo"]]), ["-", "B"])
+
 
 unittest.main()
