@@ -34,7 +34,7 @@ fn judge_night(school: Roster, entry: Entry, night: Int, edit standing: Standing
     school.hosts.find_where(it => it.name == entry.host.lower_ascii()) else return "no such host"
   host = school.hosts[host_id]
   if not suits(host, puppy, night) { return "not suitable" }
-  if not includes(host.free, night) { return "host not free" }
+  if not is_free(school, host, night) { return "host not free" }
 
   var guests = List<Puppy>()
   for id, other in school.puppies {
@@ -42,7 +42,8 @@ fn judge_night(school: Roster, entry: Entry, night: Int, edit standing: Standing
   }
 
   if guests.size >= host.limit { return "host full" }
-  if guests.any(guest => are_grouped(school, puppy, guest)) { return "kept apart" }
+  housemates = guests + at_home_with(school, host, night)
+  if housemates.any(other => are_grouped(school, puppy, other)) { return "kept apart" }
   standing[(puppy_id, night)] = host_id
   none
 }
@@ -114,9 +115,10 @@ fn next_places(school: Roster, night: Int, start: Arrangement) -> List<Int> {
 
   var places: List<Int> = [uncovered]
   for id, host in school.hosts {
-    var is_allowed = includes(host.free, night)
+    var is_allowed = is_free(school, host, night)
       and suits(host, puppy, night)
       and start.count(place => place == id) < host.limit
+      and not at_home_with(school, host, night).any(own => are_grouped(school, puppy, own))
     for other, place in start {
       if place == id and are_grouped(school, puppy, school.puppies[other]) { is_allowed = false }
     }
@@ -129,6 +131,15 @@ fn next_places(school: Roster, night: Int, start: Arrangement) -> List<Int> {
 
 pub fn includes(entries: [Dates], night: Int) -> Bool {
   entries.any(dates => dates.first_night.day_number() <= night <= dates.last_night.day_number())
+}
+
+fn is_free(school: Roster, host: Host, night: Int) -> Bool {
+  includes(host.free, night)
+    and not school.puppies.any(own => own.raised_by == host.name and includes(own.away, night))
+}
+
+fn at_home_with(school: Roster, host: Host, night: Int) -> List<Puppy> {
+  school.puppies.filter(own => own.raised_by == host.name and not includes(own.away, night))
 }
 
 fn are_grouped(school: Roster, a: Puppy, b: Puppy) -> Bool {

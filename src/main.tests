@@ -4,7 +4,9 @@ import system { FakeDisk, FakeEnv, FakeLog, FakeStdout }
 import time { Date }
 import ./exhaustive
 import ./max_flow
-import ./sketches { agreement, random_agreements, school_of_litters, sketch, varied_school }
+import ./sketches {
+  agreement, random_agreements, school_of_litters, sketch, varied_school, with_raisers,
+}
 
 with Env = FakeEnv.new(),
   Fs, Disk = FakeDisk.new(),
@@ -420,9 +422,7 @@ fn printed_nights(title: Str) -> List<Text> {
 
 fn day_number(date: Str) -> Int { json.decode<Date>(json.quote(date)).day_number() }
 
-test "a replanned report agrees with the model, whatever was agreed" (seed: u64) {
-  school = varied_school(seed, 6, 3, 6)
-  entries = random_agreements(seed, school, 6)
+fn expect_replanned_as_in_model(school: Roster, entries: [Entry]) {
   (kept, fallen) = exhaustive.judge(school, entries)
   expect replan(school, entries) == 0
   expect printed_nights("AGREED BUT NOT KEPT") == fallen
@@ -443,6 +443,11 @@ test "a replanned report agrees with the model, whatever was agreed" (seed: u64)
   expect new_beds.count(bed => bed.ends_with("UNCOVERED")) == fewest
   expect Stdout.out.ends_with("with these hosts.\n") == (fewest > 0 and kept.is_empty())
   expect Stdout.out.ends_with("and agreed stays.\n") == (fewest > 0 and not kept.is_empty())
+}
+
+test "a replanned report agrees with the model, whatever was agreed" (seed: u64) {
+  school = varied_school(seed, 6, 3, 6)
+  expect_replanned_as_in_model(school, random_agreements(seed, school, 6))
 }
 
 test "replanning from saved stays changes nothing if the roster is the same" (seed: u64) {
@@ -621,4 +626,21 @@ test "a plan from Python that sends a puppy to an empty house is never printed" 
   school.puppies[0].raised_by = "host 0"
   OldModule.place_night_by_night.answer_next([[0]])
   expect run_on(json.encode(school)) == 3 and Stdout.out == ""
+}
+
+test "a school whose hosts raise puppies gets the model's fullest cover" (seed: u64) {
+  school = with_raisers(seed, varied_school(seed, 6, 4, 6))
+  expect_fullest_cover(school, exhaustive.fewest_uncovered(school))
+}
+
+test "a school whose hosts raise puppies is replanned as in the model" (seed: u64) {
+  school = with_raisers(seed, varied_school(seed, 6, 3, 6))
+  expect_replanned_as_in_model(school, random_agreements(seed, school, 6))
+}
+
+test "stays that were saved before raisers were named are judged as in the model" (seed: u64) {
+  school = varied_school(seed, 6, 4, 8)
+  expect run_on(json.encode(school), ["--stays"]) == 0
+  saved = replace(edit Stdout.out, [])
+  expect_replanned_as_in_model(with_raisers(seed, school), agreed.parse(saved))
 }

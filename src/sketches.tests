@@ -81,7 +81,7 @@ fn random_row(edit rng: random.Rng, mark: Str, night_count: Size) -> Text {
   row
 }
 
-// A school that uses all that a roster can say. Its litters share puppies, its dates overlap and
+// A school that uses every field but `raised_by`. Its litters share puppies, its dates overlap and
 // are in no order, and some puppies turn 26 weeks old while it runs.
 pub fn varied_school(seed: u64, puppy_count: Size, host_count: Size, night_count: Size) -> Roster {
   var rng = random.new(seed)
@@ -146,6 +146,17 @@ pub fn school_of_litters(seed: u64) -> Roster {
   }
 
   rng.shuffle(edit school.puppies)
+  school
+}
+
+// Has hosts raise some of the puppies. A host may get several.
+pub fn with_raisers(seed: u64, take school: Roster) -> Roster {
+  var rng = random.new(seed +% 1)
+  host_count = school.hosts.size
+  for edit raised in school.puppies {
+    if rng.chance(0.4) { raised.raised_by = "host {rng.below(host_count)}" }
+  }
+
   school
 }
 

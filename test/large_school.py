@@ -80,12 +80,18 @@ def check_plan(roster, rows):
     hosts = {host["name"]: host for host in roster["hosts"]}
     away = {(name, night) for name in puppies for dates in puppies[name]["away"] for night in nights(**dates)}
     assert beds.keys() == away
+    raised = defaultdict(set)
+    for name, puppy in puppies.items():
+        raised[puppy.get("raised_by")].add(name)
+
     hours_left_alone = {"young": set(), "older": set()}
     for (host_name, night), names in guests.items():
         host = hosts[host_name]
         assert len(names) <= host["limit"]
         assert any(night in nights(**dates) for dates in host["free"])
-        assert len(names) == 1 or all(len(names.intersection(group)) <= 1 for group in roster["keep_apart"])
+        assert not any((own, night) in away for own in raised[host_name]), f"{host_name} is on holiday"
+        present = names | raised[host_name]
+        assert len(present) == 1 or all(len(present.intersection(group)) <= 1 for group in roster["keep_apart"])
         for name in names:
             hours_left_alone["young" if is_young(puppies[name], night, away) else "older"].add(host["hours_alone"])
             assert set(puppies[name]["cannot_live_with"]).isdisjoint(host["lives_with"])
@@ -144,8 +150,26 @@ def check_replanning(puppy_count, host_count):
     assert sorted(kept + beds_of((*row[1:4], row[0]) for row in to_agree)) == new_beds
 
 
+def check_raisers(puppy_count, host_count):
+    """Saves a plan, has hosts raise a third of the puppies, and plans both afresh and around what was saved."""
+    roster = make_roster(puppy_count, host_count)
+    with open("agreed.json", "w") as file:
+        file.write(run(roster, "--stays"))
+
+    rng = random.Random(2)
+    for puppy in roster["puppies"][::3]:
+        puppy["raised_by"] = rng.choice(roster["hosts"])["name"]
+
+    afresh = run(roster).split("\n\n")
+    replanned = run(roster, "--agreed", "agreed.json").split("\n\n")
+    for section in afresh[:2] + replanned[:2]:
+        check_plan(roster, cells(section, 2))
+    assert {row[5] for row in cells(replanned[2], 2)} == {"host not free", "kept apart"}
+
+
 if __name__ == "__main__":
     check_school(300, 60)  # Short of beds all summer.
     check_school(1200, 600)
     check_replanning(120, 40)
     check_replanning(1200, 600)
+    check_raisers(1200, 600)
