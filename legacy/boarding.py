@@ -88,8 +88,10 @@ def place_night_by_night(absences, households, keep_apart, standing=()):
     suitable = [[home for home in households if is_suitable(home, absence)] for absence in absences]
     beds = [[] for _ in absences]
     for night in sorted(away):
-        on_holiday = {raisers.get(absences[index].puppy.name) for index in away[night]}
-        guests = {home.name: set() for home in households if home.is_free(night) and home.name not in on_holiday}
+        guests = {home.name: set() for home in households if home.is_free(night)}
+        for index in away[night]:
+            if raiser := raisers.get(absences[index].puppy.name):
+                guests.pop(raiser, None)
 
         def take_first_bed(index, homes):
             name = absences[index].puppy.name

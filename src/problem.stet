@@ -12,8 +12,9 @@ pub data Home { limit: Limit, free: List<Span> }
 pub data Absence {
   puppy: PuppyId,
   span: Span,
-  suitable_hosts: List<HostId>,
-  allowed_hosts: List<HostId>,  // The suitable ones that raise no puppy in `apart_from`.
+  // Each suitable host is in one of these. It's barred if it raises a puppy in `apart_from`.
+  allowed_hosts: List<HostId>,
+  barred_hosts: List<HostId>,
   apart_from: List<PuppyId>,
 }
 
@@ -26,10 +27,8 @@ pub type Problem {
   pub readonly has_standing: Bool,
 }
   claim every absence in @absences {
-    every host in absence.suitable_hosts { host < @homes.size }
-      and every host in absence.allowed_hosts {
-        host < @homes.size and absence.suitable_hosts.has(host)
-      }
+    every host in absence.allowed_hosts { host < @homes.size }
+      and every host in absence.barred_hosts { host < @homes.size }
   }
 
   // Keeping apart goes both ways, and no puppy is kept from itself.
@@ -93,8 +92,11 @@ spec fn Problem.has_groups_of(self, school: Roster) -> Bool {
 spec fn Problem.has_raisers_of(self, school: Roster) -> Bool {
   every absence in @absences {
     absence.puppy < school.puppies.size and every id, host in school.hosts {
-      absence.allowed_hosts.has(id)
-        == (absence.suitable_hosts.has(id) and not school.is_barred(absence.puppy, host.name))
+      if school.is_barred(absence.puppy, host.name) {
+        not absence.allowed_hosts.has(id)
+      } else {
+        not absence.barred_hosts.has(id)
+      }
     }
   }
 }
@@ -110,7 +112,8 @@ pub fn Problem.from_roster(school: Roster) -> Problem {
       and every id, absence in result.absences {
         trips[id].puppy == absence.puppy
           and trips[id].dates.span() == absence.span
-          and absence.suitable_hosts == passed[id]
+          and absence.allowed_hosts == passed[id].filter(host => not absence.barred_hosts.has(host))
+          and every host in absence.barred_hosts { passed[id].has(host) }
       }
   }
 
@@ -124,11 +127,14 @@ pub fn Problem.from_roster(school: Roster) -> Problem {
   suitable_hosts = OldModule.suitable_hosts(school, trips)
   absences = List.filled_by(trips.size, id => {
     apart_from = school.apart_from(trips[id].puppy)
+    barred_hosts = barred_among(school, suitable_hosts[id], apart_from)
+    var allowed_hosts = suitable_hosts[id]
+    allowed_hosts.retain(host => not barred_hosts.has(host))
     Absence {
       puppy: trips[id].puppy,
       span: trips[id].dates.span(),
-      suitable_hosts: suitable_hosts[id],
-      allowed_hosts: without_raisers(school, suitable_hosts[id], apart_from),
+      allowed_hosts,
+      barred_hosts,
       apart_from,
     }
   })
@@ -136,11 +142,16 @@ pub fn Problem.from_roster(school: Roster) -> Problem {
   Problem { homes, absences, standing: absences.map(uncovered_route), has_standing: false }
 }
 
-// Leaves out the hosts that raise a puppy in `apart_from`. No night with them would do, since
-// either that puppy is at home or they're on holiday.
-fn without_raisers(school: Roster, hosts: [HostId], apart_from: [PuppyId]) -> List<HostId> {
+// Those of `hosts` that raise a puppy in `apart_from`. No night with them would do, since either
+// that puppy is at home or they're on holiday.
+fn barred_among(school: Roster, hosts: [HostId], apart_from: [PuppyId]) -> List<HostId> {
   raisers = Set.of(apart_from.filter_map(id => school.puppies[id].raised_by))
-  hosts.filter(id => not raisers.has(school.hosts[id].name))
+  if raisers.is_empty() { return [] }
+  hosts.filter(id => raisers.has(school.hosts[id].name))
+}
+
+pub fn Absence.is_suitable(self, host: HostId) -> Bool {
+  @allowed_hosts.has(host) or @barred_hosts.has(host)
 }
 
 pub fn uncovered_route(absence: Absence) -> Route { List.filled(absence.span.night_count(), none) }

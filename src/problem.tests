@@ -12,7 +12,7 @@ test "every fact about a household reaches the suitability check" {
   school.hosts[2].hours_alone = 3
   school.hosts[3].hours_alone = 5
 
-  expect Problem.from_roster(school).absences.map(absence => absence.suitable_hosts)
+  expect Problem.from_roster(school).absences.map(absence => absence.allowed_hosts)
     == [[0, 1, 2], [1, 2], [1], [0, 1]]
 }
 
@@ -20,7 +20,7 @@ test "a puppy can grow into a home between two absences" {
   var school = sketch(["x.x"], ["111"])
   school.puppies[0].born = Date { year: 2027, month: 1, day: 1 }
   school.hosts[0].hours_alone = 3
-  expect Problem.from_roster(school).absences.map(absence => absence.suitable_hosts) == [[], [0]]
+  expect Problem.from_roster(school).absences.map(absence => absence.allowed_hosts) == [[], [0]]
 }
 
 test "a host's own puppy doesn't count as living with dogs" {

@@ -151,7 +151,7 @@ fn keep_night(
 
   id = absence else return :not_away
   host = agreed_host else return :no_such_host
-  if not kept.problem.absences[id].suitable_hosts.has(host) { return :not_suitable }
+  if not kept.problem.absences[id].is_suitable(host) { return :not_suitable }
   if not kept.problem.homes[host].is_free(night) { return :host_not_free }
 
   guests = kept.guests(night, host)
