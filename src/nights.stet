@@ -72,12 +72,25 @@ pub fn without(spans: [Span], removed: [Span]) -> List<Span> {
   }
 
   var left = merged(spans)
-  for gap in merged(removed) { left = left.flat_map(span => span.around(gap)) }
+  gaps = merged(removed)
+  for at, gap in gaps {
+    invariant every night: Int {
+      left.any(span => span.has(night))
+        == (spans.any(span => span.has(night)) and not gaps[..at].any(span => span.has(night)))
+    }
+
+    left = left.flat_map(span => span.around(gap))
+  }
+
   left
 }
 
 // The parts of a span that come before and after a gap.
 fn Span.around(self, gap: Span) -> List<Span> {
+  claim every night: Int {
+    result.any(part => part.has(night)) == (@has(night) and not gap.has(night))
+  }
+
   var parts = List<Span>()
   if @first < gap.first {
     parts.push(Span { first: @first, last: min(@last, gap.first - 1) })

@@ -145,6 +145,15 @@ pub fn Problem.from_roster(school: Roster) -> Problem {
 // Those of `hosts` that raise a puppy in `apart_from`. No night with them would do, since either
 // that puppy is at home or they're on holiday.
 fn barred_among(school: Roster, hosts: [HostId], apart_from: [PuppyId]) -> List<HostId> {
+  claim every host: HostId {
+    result.has(host)
+      == (hosts.has(host) and any id in apart_from {
+        id < school.puppies.size
+          and host < school.hosts.size
+          and school.puppies[id].raised_by == school.hosts[host].name
+      })
+  }
+
   raisers = Set.of(apart_from.filter_map(id => school.puppies[id].raised_by))
   if raisers.is_empty() { return [] }
   hosts.filter(id => raisers.has(school.hosts[id].name))

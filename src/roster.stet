@@ -214,7 +214,12 @@ pub fn Roster.holidays(self) -> Map<Text, List<Span>> {
   }
 
   var holidays = Map<Text, List<Span>>()
-  for puppy in @puppies {
+  for id, puppy in @puppies {
+    invariant every name: Text, night: Int {
+      (holidays.get(name) else []).any(span => span.has(night))
+        == @puppies[..id].any(own => own.raised_by == name and own.is_away(night))
+    }
+
     raiser = puppy.raised_by else continue
     holidays.get_or_insert(raiser, []).append(puppy.away.map(dates => dates.span()))
   }
