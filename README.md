@@ -89,8 +89,8 @@ It's a JSON file like [examples/july.json](examples/july.json). Fields in bracke
 
 | List | Each entry has |
 |-|-|
-| `puppies` | `name`, `born`, `away`, [`cannot_live_with`], [`needs_fenced_garden`] |
-| `hosts` | `name`, `limit` (puppies per night), `free`, `hours_alone` (the longest a puppy is left), [`lives_with`], [`has_fenced_garden`] |
+| `puppies` | `name`, `born`, `away`, [`cannot_live_with`], [`needs_fenced_garden`], [`raised_by`] |
+| `hosts` | `name`, `limit` (guests per night), `free`, `hours_alone` (the longest a puppy is left), [`lives_with`], [`has_fenced_garden`] |
 | [`keep_apart`] | a list of puppies' names, no two of which may share a home |
 
 `away` and `free` are lists of `first_night` and `last_night`, both included. `cannot_live_with` and
@@ -100,6 +100,21 @@ for at most ten years.
 A household suits a puppy if it has nothing that the puppy can't live with, has a fenced garden if one
 is needed, and leaves it alone for at most 4 hours, or 2 if it's under 26 weeks old when the absence
 begins.
+
+### Hosts who are raisers too
+If a puppy lives with one of the hosts whenever it isn't away, name that host in `raised_by`, spelled
+just as in `hosts`. Any other name is a mistake.
+
+    {"name":"Alfie","born":"2026-10-01","raised_by":"Chen",
+     "away":[{"first_night":"2027-07-03","last_night":"2027-07-09"}]}
+
+- A host isn't free while any puppy that they raise is away, so their `free` dates need no gap. Chen can
+  still take a guest on 2 July and on 10 July, if `free` has those nights. An agreed night in between
+  has the reason `host not free`.
+- `limit` counts only guests. Nights at home aren't listed or counted.
+- `keep_apart` holds at home too, so Chen never gets a puppy that's in a group with Alfie. Such an agreed
+  night has the reason `kept apart`.
+- Alfie doesn't count as `dogs`. If he should, put that in Chen's `lives_with`.
 
 ## How it plans
 The old method (legacy/boarding.py) keeps a puppy in last night's bed if it can, and otherwise takes
@@ -112,6 +127,7 @@ the first on the list. The new one (src/planner.stet) has three steps:
 Both methods place the standing nights first (src/standing.stet finds them), and never move them.
 
 A year for 1,200 puppies takes a second or two with 600 hosts, and up to a minute with only 150.
+Raisers' holidays make beds scarcer, so it takes about five times as long if those 600 raise them all.
 
 ## What's proved, checked and tested
 Here "suitable" means passed by the old module, and the roster is what was read from the file.
@@ -121,15 +137,17 @@ Here "suitable" means passed by the old module, and the roster is what was read 
   are accepted with such an entry, or with two that give one puppy the same night (src/agreed.stet).
 - Planning starts from just what the roster says. Joining a puppy's dates into absences never loses,
   adds or repeats a night. Each absence has the right puppy, keep-apart list and suitable hosts, and
-  each home has its own limit and free nights (src/roster.stet, src/problem.stet).
+  each home has its own limit. A host is free on just those nights in `free` when no puppy that they
+  raise is away (src/roster.stet, src/problem.stet).
 - Each agreed night either stands, with its agreed host, or gets one reason. It only gets a reason if
   it couldn't be added to the standing nights within the rules. No other night stands, and the standing
   nights obey the rules by themselves (src/standing.stet). Matching names, and which reason is given,
   are only tested.
 - The whole-stay search only makes plans that obey these rules (src/rules.stet):
   - Each night away has exactly one host or is flagged as uncovered.
-  - No home exceeds its limit, or hosts puppies that must be kept apart.
-  - Each host is free that night, and suitable.
+  - No home has more guests than its limit, or a guest that must be kept apart from another guest or
+    from the host's own puppy.
+  - Each host is free that night, and suitable. So no puppy is sent to a host whose own puppy is away.
   - Every standing night is spent with its agreed host.
 - That search never panics, unless a total passes 2^63. The proof doesn't cover running out of memory,
   or say that the search ends.
@@ -150,15 +168,15 @@ Here "suitable" means passed by the old module, and the roster is what was read 
 **Only tested**
 - The Python, including who is suitable, and reading both files and refusing their other mistakes.
 - Turning stays, totals and the last line into text. A script checks the rules, with each puppy's age,
-  on what's printed for two large schools.
+  on what's printed for three large schools. In one, hosts raise a third of the puppies.
 - The two tables about agreed stays, and what `--stays` prints. The tables are compared night by night
   with a slow model, on random agreements. A script saves two schools' plans, has a tenth of their hosts
   drop out, and checks that no other agreed night moves.
 - That the search does find the fullest cover, since one that always gave up would meet the proof. What
   the command prints is compared with an exhaustive search of small rosters, which have litters and
-  young puppies, with and without agreed stays. With none, it's also compared with a maximum flow for up
-  to six litters of ten. If `keep_apart` groups overlap, the search can give up, even on 15 puppies, and
-  the report says so.
+  young puppies, with and without agreed stays and `raised_by`. With neither, it's also compared with a
+  maximum flow for up to six litters of ten. If `keep_apart` groups overlap, the search can give up, even
+  on 15 puppies, and the report says so.
 - That handovers are few. They aren't always the fewest possible, but over 100 small schools their total
   is within 1% of that, with or without agreed stays. A large school with no beds to spare can get
   several where none are needed.
