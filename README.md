@@ -130,39 +130,37 @@ A year for 1,200 puppies takes a second or two with 600 hosts, and up to a minut
 Raisers' holidays make beds scarcer, so it takes about five times as long if those 600 raise them all.
 
 ## What's proved, checked and tested
-Here "suitable" means passed by the old module, and the roster is what was read from the file.
+A valid plan obeys these rules (src/rules.stet):
+- Each night away has exactly one host or is flagged as uncovered.
+- No home has more guests than its limit.
+- No guest shares a home with a puppy that it must be kept apart from, even the host's own.
+- Each host is suitable, and free that night. So no puppy is sent to a host whose own puppy is away.
+- Every agreed night that still stands is spent with its agreed host.
+
+The proofs take the old module's word on who is suitable, and it doesn't count another puppy as `dogs`.
+They begin once the files have been read, and end before anything is printed.
 
 **Proved**
-- No roster is accepted with an `away` entry of over ten years (src/roster.stet). No agreed stays
-  are accepted with such an entry, or with two that give one puppy the same night (src/agreed.stet).
-- Planning starts from just what the roster says. Joining a puppy's dates into absences never loses,
-  adds or repeats a night. Each absence has the right puppy, keep-apart list and suitable hosts, and
-  each home has its own limit. A host is free on just those nights in `free` when no puppy that they
-  raise is away (src/roster.stet, src/problem.stet).
-- Each agreed night either stands, with its agreed host, or gets one reason. It only gets a reason if
-  it couldn't be added to the standing nights within the rules. No other night stands, and the standing
-  nights obey the rules by themselves (src/standing.stet). Matching names, and which reason is given,
-  are only tested.
-- The whole-stay search only makes plans that obey these rules (src/rules.stet):
-  - Each night away has exactly one host or is flagged as uncovered.
-  - No home has more guests than its limit, or a guest that must be kept apart from another guest or
-    from the host's own puppy.
-  - Each host is free that night, and suitable. So no puppy is sent to a host whose own puppy is away.
-  - Every standing night is spent with its agreed host.
-- That search never panics, unless a total passes 2^63. The proof doesn't cover running out of memory,
-  or say that the search ends.
-- The whole-stay plan never has more uncovered nights in total than the old method's. It only has more
-  handovers if it covers more nights.
-- When the search finds that no plan can cover more nights, no plan that obeys the rules does
-  (src/most_nights.stet).
-- Splitting an absence into stays never loses, adds or repeats a night, and each stay has its nights'
-  host. A new stay begins only where the place changes, so the stays have just the handovers that the
-  totals count (src/plan.stet). Splitting an agreed entry into runs with one reason never loses, adds
-  or repeats a night either (src/nights.stet).
+- The whole-stay plan is always valid (src/planner.stet).
+- It never has more uncovered nights in total than the old method's, though one puppy may have more.
+  It only has more handovers if it covers more nights.
+- When the search finds that no plan can cover more nights, no valid plan does (src/most_nights.stet).
+- Planning uses just the roster's nights away, limits and `keep_apart` groups. A host is free on just
+  those nights in `free` when no puppy that they raise is away (src/roster.stet, src/problem.stet).
+- An agreed night stands unless keeping it would break a rule, given the others that stand. Then it gets
+  one reason. No night stands that wasn't agreed (src/standing.stet). Matching names, and which reason
+  is given, are only tested.
+- Grouping nights into stays, or into the rows of AGREED BUT NOT KEPT, never loses, adds or repeats a
+  night, or changes its host or reason. The stays have just the handovers that the totals count
+  (src/plan.stet, src/nights.stet).
+- An `away` entry or an agreed entry of over ten years is refused. So are two agreed entries that give
+  one puppy the same night (src/roster.stet, src/agreed.stet).
+- The whole-stay search never panics, unless a total passes 2^63 or memory runs out. It isn't proved to
+  end, or to be quick.
 
 **Checked on every run**
-- Both plans obey the rules above, before either is printed. The check is proved to accept exactly the
-  plans that do. That the old method makes such plans is only tested.
+- Both plans are valid, before either is printed. The check is proved to accept exactly the valid
+  plans. That the old method makes valid plans is only tested.
 - The suitability check answers for every absence, and names only hosts in the roster.
 
 **Only tested**
@@ -176,7 +174,7 @@ Here "suitable" means passed by the old module, and the roster is what was read 
   the command prints is compared with an exhaustive search of small rosters, which have litters and
   young puppies, with and without agreed stays and `raised_by`. With neither, it's also compared with a
   maximum flow for up to six litters of ten. If `keep_apart` groups overlap, the search can give up, even
-  on 15 puppies, and the report says so.
+  on 15 puppies, and the report says so. On a few hundred puppies, giving up can take minutes.
 - That handovers are few. They aren't always the fewest possible, but over 100 small schools their total
   is within 1% of that, with or without agreed stays. A large school with no beds to spare can get
   several where none are needed.
