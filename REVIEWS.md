@@ -30,7 +30,7 @@ longest time is a minute, for a year of 1,200 puppies.
 "Another plan might cover more nights". With 118 hosts, the two orders take 106 s and 1 s.
 
 It doesn't need so regular a school. Of 25 random fortnights for 120 puppies and 56 hosts, with litters,
-males and mixed households, two took 38 s and 69 s. Others of that size took under a second.
+males and mixed households, the search gave up on two, after 38 s and 69 s.
 
 ### Gaps for the owner to decide
 README.md or NOTES.md names each of these, so they aren't counted as bugs.
