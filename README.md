@@ -145,14 +145,13 @@ They begin once the files have been read, and end before anything is printed.
 - It never has more uncovered nights in total than the old method's, though one puppy may have more.
   It only has more handovers if it covers more nights.
 - When the search finds that no plan can cover more nights, no valid plan does (src/most_nights.stet).
-- Planning uses just the roster's nights away, limits and `keep_apart` groups. A host is free on just
-  those nights in `free` when no puppy that they raise is away (src/roster.stet, src/problem.stet).
+- The nights away, limits and `keep_apart` groups used in planning are exactly the roster's. A host is
+  free on just those nights in `free` when no puppy that they raise is away (src/problem.stet).
 - An agreed night stands unless keeping it would break a rule, given the others that stand. Then it gets
   one reason. No night stands that wasn't agreed (src/standing.stet). Matching names, and which reason
   is given, are only tested.
-- Grouping nights into stays, or into the rows of AGREED BUT NOT KEPT, never loses, adds or repeats a
-  night, or changes its host or reason. The stays have just the handovers that the totals count
-  (src/plan.stet, src/nights.stet).
+- Grouping nights by host, or agreed nights by reason, never loses, adds, repeats or mislabels a night.
+  The stays have just the handovers that the totals count (src/plan.stet, src/nights.stet).
 - An `away` entry or an agreed entry of over ten years is refused. So are two agreed entries that give
   one puppy the same night (src/roster.stet, src/agreed.stet).
 - The whole-stay search never panics, unless a total passes 2^63 or memory runs out. It isn't proved to
