@@ -172,6 +172,24 @@ test "a missing file of agreed stays is reported" {
   expect Log.lines == [`holiday-cover: "lost.json": no such file or folder`] and Stdout.out == ""
 }
 
+// Both ways to give the option, each with either file.
+fn any_agreed_option() -> List<Text> {
+  file = each("one.json", "two.json")
+  if each(true, false) { ["--agreed", file] } else { ["--agreed={file}"] }
+}
+
+test "a second --agreed is refused, however it's given" {
+  io.save("one.json", json.encode([agreement(0, 1, "..xxxx")]))
+  io.save("two.json", json.encode([agreement(1, 1, ".......xxxxxxxxx")]))
+  school = sketch(["..xxxx", ".......xxxxxxxxx"], [all_july(1), all_july(1)])
+  expect run_on(json.encode(school), any_agreed_option() + any_agreed_option()) == 2
+  expect Log.lines == ["holiday-cover: --agreed was given twice (see --help)"] and Stdout.out == ""
+}
+
+test "a second --stays is harmless" {
+  expect run_on(json.encode(sketch([], [])), ["--stays", "--stays"]) == 0
+}
+
 test "a plan from Python that moves a standing night is never printed" {
   OldModule.place_night_by_night.answer_next([[0]])
   expect replan(sketch(["x"], ["1", "1"]), [agreement(0, 1, "x")]) == 3 and Stdout.out == ""
