@@ -72,7 +72,8 @@ Host   Puppy  First night  Last night  Nights
 Baker  Alfie  2027-07-03   2027-07-05       3
 ```
 
-You can also write or edit the list by hand. Each entry looks like this:
+`--agreed` can only be given once, so keep all the agreed stays in one list. You can also write or edit
+it by hand. Each entry looks like this:
 
     {"puppy":"Alfie","host":"Patel","first_night":"2027-07-03","last_night":"2027-07-12"}
 

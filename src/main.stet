@@ -39,7 +39,11 @@ fn report_error(exit_code: u8, message: Str) -> u8 {
 }
 
 fn main() -> u8 {
-  options = cli.read<Options>("holiday-cover") catch e { return cli.report(e) }
+  // If a second --agreed replaced the first, that file's promises would be dropped without a word.
+  options = cli.read<Options>("holiday-cover", reject_repeats: true) catch e {
+    return cli.report(e)
+  }
+
   source = io.read(options.roster_file.path()) catch e { return report_error(2, "{e}") }
   school = Roster.parse(source) catch e { return report_error(1, e.message) }
   entries = options.agreed_file.map(file => agreed.parse(io.read(file.path()))) catch e {
