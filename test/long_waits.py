@@ -2,6 +2,7 @@
 """Times the built program on fortnights when a whole school is away, and large groups are kept apart."""
 import json
 import os
+import random
 import subprocess
 import time
 
@@ -33,12 +34,25 @@ def plan(title, seconds, roster, *options):
     return int(uncovered), int(handovers), not lines[-1].startswith("Another plan")
 
 
+def parts_of(saved, males):
+    """Ways to keep some of a saved plan: by its order, by sex, by night, and at random."""
+    rng = random.Random(1)
+    return {
+        "the first half": saved[: len(saved) // 2],
+        "the males": [stay for stay in saved if stay["puppy"] in males],
+        "the females": [stay for stay in saved if stay["puppy"] not in males],
+        "the first week": [stay | july(1, 7) for stay in saved],
+        "some nights of each stay": [stay | july(rng.randint(1, 7), rng.randint(7, 14)) for stay in saved],
+        **{f"a random {share:.0%}": [stay for stay in saved if rng.random() < share] for share in (0.2, 0.5, 0.9)},
+    }
+
+
 def check_replanning():
+    """Any part of a saved plan leads back to one as good, in the 14 s that planning afresh once took."""
     roster, names = fortnight(1200, 590)
     roster["keep_apart"] = [names[::2]]
     saved = json.loads(run(60, roster, "--stays"))
-    parts = {"the first half": saved[: len(saved) // 2]}
-    for title, stays in parts.items():
+    for title, stays in parts_of(saved, set(names[::2])).items():
         with open("agreed.json", "w") as file:
             json.dump(stays, file)
         assert plan(f"keeping {title}", 14, roster, "--agreed", "agreed.json") == (140, 0, True)
