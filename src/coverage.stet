@@ -6,6 +6,7 @@
 // from it, or all who must part from the first are.
 part proofs/coverage
 
+import bitset { BitSet }
 import ./litters { LitterId, are_litters, find_litters }
 import ./one_night {
   Bed, is_rearrangement, are_within_limits, covered_count, is_fullest_on, guest_count,
@@ -19,7 +20,10 @@ import ./roster { HostId, Limit }
 pub data Arrangement { beds: List<Bed>, is_best: Bool }
 
 // A step of the search. Its beds are within the limits, but may put together two who must part.
-type Branch { beds: List<Bed>, bans: List<(AbsenceId, HostId)> = [] }
+type Branch {
+  beds: List<Bed>,
+  bans: List<Frozen<BitSet>>,  // For each home, the absences that it may not take.
+}
 
 // A search for a chain of moves. Puppies are known by the positions of their beds.
 type ChainSearch {
@@ -91,18 +95,14 @@ fn first_branch(problem: Problem, start: [Bed]) -> Branch {
     if is_rearrangement(other, start) and have_no_clash(problem, other) { result.allows(other) }
   }
 
-  var bans = List<(AbsenceId, HostId)>()
+  var branch = Branch { beds: start, bans: List.filled(problem.homes.size, Frozen.of(BitSet())) }
   for standing in start {
     if not standing.is_standing { continue }
     host = standing.host else continue
-    for bed in start {
-      if not bed.is_standing and problem.must_part(standing.absence, bed.absence) {
-        bans.push((bed.absence, host))
-      }
-    }
+    branch = branch.with_bans(host, other => problem.must_part(standing.absence, other))
   }
 
-  Branch { beds: start, bans }
+  branch
 }
 
 fn covered(beds: [Bed]) -> Size { beds.count(bed => bed.host is not none) }
@@ -123,17 +123,28 @@ fn first_clash(problem: Problem, beds: [Bed]) -> (AbsenceId, HostId)? {
   none
 }
 
+fn Branch.is_banned(self, absence: AbsenceId, host: HostId) -> Bool {
+  @bans.get(host) is some(banned) and banned.has(absence)
+}
+
 fn Branch.with_bans(take self, host: HostId, is_banned: fn(AbsenceId) -> Bool) -> Branch {
   claim is_rearrangement(result.beds, old @beds)
   claim every at, bed in result.beds { bed.host is none or bed.host == (old @beds)[at].host }
-  claim every ban in result.bans { (old @bans).has(ban) or (ban.1 == host and is_banned(ban.0)) }
+  claim result.bans.size == (old @bans).size
+  claim every absence: AbsenceId, home: HostId {
+    if result.is_banned(absence, home) {
+      (old self).is_banned(absence, home) or (home == host and is_banned(absence))
+    }
+  }
 
+  var banned = copy @bans[host].value
   for edit bed in @beds {
     if bed.is_standing or not is_banned(bed.absence) { continue }
-    @bans.push((bed.absence, host))
+    banned.add(bed.absence)
     if bed.host == host { bed.host = none }
   }
 
+  @bans[host] = Frozen.of(banned)
   self
 }
 
@@ -197,7 +208,7 @@ fn Branch.cover_one_more(
         }
       }
 
-      if limits[host] == 0 or search.is_full[host] or @bans.has((absence, host)) { continue }
+      if limits[host] == 0 or search.is_full[host] or @is_banned(absence, host) { continue }
 
       // A littermate's bed is the only one to be had here, however many are spare.
       if guests[host].first_where(guest => litter_of[guest] == litter_of[at]) is some(littermate) {

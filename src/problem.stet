@@ -1,4 +1,5 @@
 // What planning needs to know: the roster as numbers, with the old module's word on suitability.
+import bitset { BitSet }
 import ./moves { is_uncovered }
 import ./nights { Night, Span }
 import ./old_module { OldModule }
@@ -15,7 +16,7 @@ pub data Absence {
   // Each suitable host is in one of these. It's barred if it raises a puppy in `apart_from`.
   allowed_hosts: List<HostId>,
   barred_hosts: List<HostId>,
-  apart_from: List<PuppyId>,
+  apart_from: BitSet,  // Of PuppyIds. It may have most of the school, and every search asks it.
 }
 
 // There's a home for each of the roster's hosts and an absence for each trip, in the same order.
@@ -135,7 +136,7 @@ pub fn Problem.from_roster(school: Roster) -> Problem {
       span: trips[id].dates.span(),
       allowed_hosts,
       barred_hosts,
-      apart_from,
+      apart_from: BitSet.of(apart_from),
     }
   })
 

@@ -3,7 +3,7 @@ part of coverage
 
 spec fn Branch.allows(self, beds: [Bed]) -> Bool {
   every bed in beds {
-    if bed.host is some(host) { not @bans.has((bed.absence, host)) }
+    if bed.host is some(host) { not @is_banned(bed.absence, host) }
   }
 }
 
@@ -88,7 +88,7 @@ spec fn Branch.has_tried(
   if at >= @beds.size or litter_of.size != @beds.size { return false }
   limits.get(host) == 0
     or search.is_full.get(host) == true
-    or @bans.has((@beds[at].absence, host))
+    or @is_banned(@beds[at].absence, host)
     or any guest, bed in @beds {
       bed.host == host and litter_of[guest] == litter_of[at] and search.is_pushed(guest)
     }
