@@ -19,6 +19,10 @@ def fortnight(puppy_count, host_count):
     return {"puppies": puppies, "hosts": hosts}, names
 
 
+def litters_of(names):
+    return [names[at : at + 6] for at in range(0, len(names), 6)]
+
+
 def run(seconds, roster, *options):
     with open("roster.json", "w") as file:
         json.dump(roster, file)
@@ -58,4 +62,12 @@ def check_replanning():
         assert plan(f"keeping {title}", 14, roster, "--agreed", "agreed.json") == (140, 0, True)
 
 
+def check_crossing_groups():
+    roster, names = fortnight(240, 110)
+    for first_male in (0, 1):
+        roster["keep_apart"] = litters_of(names) + [names[first_male::2]]
+        assert plan(f"males from P{first_male}", 10, roster) == (140, 0, True)
+
+
 check_replanning()
+check_crossing_groups()
