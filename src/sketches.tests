@@ -149,6 +149,20 @@ pub fn school_of_litters(seed: u64) -> Roster {
   school
 }
 
+// One night for litters of six, in any order, whose males are kept apart too. Each host takes
+// three.
+pub fn school_with_males(seed: u64, litter_count: Size, host_count: Size) -> Roster {
+  var rng = random.new(seed)
+  var school = sketch(List.filled(6 * litter_count, "x"[..]), List.filled(host_count, "3"[..]))
+  names = school.puppies.map(each_puppy => each_puppy.name)
+  school.keep_apart = List.filled_by(litter_count, at => copy names[6 * at..6 * at + 6])
+  var shuffled = copy names
+  rng.shuffle(edit shuffled)
+  school.keep_apart.push(shuffled[..names.size / 2])
+  if rng.chance(0.5) { rng.shuffle(edit school.puppies) }
+  school
+}
+
 // Has hosts raise some of the puppies. A host may get several.
 pub fn with_raisers(seed: u64, take school: Roster) -> Roster {
   var rng = random.new(seed +% 1)
