@@ -3,11 +3,12 @@
 // If only littermates must be kept apart, this is a maximum matching in which a home takes one
 // puppy from each litter. With groups that overlap it's NP-hard, so it's solved by branch and
 // bound: match everyone, and if two who must part share a home, then either the first is banned
-// from it, or all who must part from the first are.
+// from it, or all who must part from the first are. The search stops early if it covers as many as
+// a matching that keeps the largest groups apart.
 part proofs/coverage
 
 import bitset { BitSet }
-import ./litters { LitterId, are_litters, find_litters }
+import ./litters { LitterId, are_litters, find_large_litters, find_litters }
 import ./one_night {
   Bed, is_rearrangement, are_within_limits, covered_count, is_fullest_on, guest_count,
   have_no_clash, limits_on, obeys_rules_on, suits,
@@ -47,8 +48,10 @@ pub fn fullest(
 
   limits = problem.homes.map(home => home.limit_on(night))
   litter_of = find_litters(problem, start)
+  root = first_branch(problem, start)
+  ceiling = covered(root.filled(problem, limits, find_large_litters(problem, start)).beds)
   var best = copy start
-  var branches: List<Branch> = [first_branch(problem, start)]
+  var branches: List<Branch> = [root]
   prove limits == limits_on(problem, night)
   for _ in 0..max_tries {
     invariant is_rearrangement(best, start) and obeys_rules_on(problem, night, best)
@@ -64,14 +67,10 @@ pub fn fullest(
       }
     }
 
-    var branch = branches.pop() else break
-    spec bans = branch.bans
-    while branch.cover_one_more(problem, limits, litter_of) {
-      invariant branch.bans == bans
-      invariant is_rearrangement(branch.beds, start)
-        and are_within_limits(problem, limits, branch.beds)
-    }
+    if covered(best) >= ceiling { break }
 
+    next = branches.pop() else break
+    branch = next.filled(problem, limits, litter_of)
     if covered(branch.beds) <= covered(best) { continue }
 
     (absence, host) = first_clash(problem, branch.beds) else {
@@ -83,7 +82,7 @@ pub fn fullest(
     branches.push(branch.with_bans(host, other => problem.must_part(absence, other)))
   }
 
-  Arrangement { beds: best, is_best: branches.is_empty() }
+  Arrangement { beds: best, is_best: branches.is_empty() or covered(best) >= ceiling }
 }
 
 // Bans every puppy from the homes where one that it must part from has a standing bed. So no clash
@@ -145,6 +144,22 @@ fn Branch.with_bans(take self, host: HostId, is_banned: fn(AbsenceId) -> Bool) -
   }
 
   @bans[host] = Frozen.of(banned)
+  self
+}
+
+// Covers as many puppies as it can, but only keeps littermates apart. So no arrangement that obeys
+// the rules and the bans covers more.
+fn Branch.filled(take self, problem: Problem, limits: [Limit], litter_of: [LitterId]) -> Branch {
+  proved require limits.size == problem.homes.size and are_within_limits(problem, limits, @beds)
+  proved require are_litters(problem, @beds, litter_of)
+  claim is_rearrangement(result.beds, old @beds) and are_within_limits(problem, limits, result.beds)
+  claim result.bans == old @bans and result.is_full(problem, limits)
+
+  while @cover_one_more(problem, limits, litter_of) {
+    invariant @bans == old @bans
+    invariant is_rearrangement(@beds, old @beds) and are_within_limits(problem, limits, @beds)
+  }
+
   self
 }
 

@@ -3,7 +3,7 @@
 import ./one_night { Bed }
 import ./problem { Problem }
 
-// A litter is known by the position of its first bed.
+// A litter is known by the position of the bed that began it.
 pub type LitterId = Size
 
 pub spec fn are_litters(problem: Problem, beds: [Bed], litter_of: [LitterId]) -> Bool {
@@ -22,25 +22,52 @@ pub fn find_litters(problem: Problem, beds: [Bed]) -> List<LitterId> {
   proved require every bed in beds { bed.absence < problem.absences.size }
   claim are_litters(problem, beds, result)
 
-  var litter_of: List<LitterId> = List.filled_by(beds.size, at => at)
-  for first in 0..beds.size {
-    invariant are_litters(problem, beds, litter_of)
-    invariant every at, litter in litter_of { litter == at or litter < first }
+  litters_begun_by(problem, beds, List.filled_by(beds.size, at => at))
+}
 
-    if litter_of[first] != first { continue }
+// The same, but where groups overlap it's the large ones that stay whole, wherever they're listed.
+pub fn find_large_litters(problem: Problem, beds: [Bed]) -> List<LitterId> {
+  proved require every bed in beds { bed.absence < problem.absences.size }
+  claim are_litters(problem, beds, result)
+
+  counts = beds.map(bed => beds.count(other => problem.must_part(bed.absence, other.absence)))
+  positions: List<Size> = List.filled_by(beds.size, at => at)
+  litters_begun_by(problem, beds, positions.sorted_by(at => -counts[at]))
+}
+
+// Each of `firsts` in turn begins a litter, unless it's in one already.
+fn litters_begun_by(problem: Problem, beds: [Bed], firsts: [Size]) -> List<LitterId> {
+  proved require every bed in beds { bed.absence < problem.absences.size }
+  proved require every first in firsts { first < beds.size }
+  claim are_litters(problem, beds, result)
+
+  var litter_of: List<LitterId> = List.filled_by(beds.size, at => at)
+  var has_litter = List.filled(beds.size, false)
+  for first in firsts {
+    invariant are_litters(problem, beds, litter_of) and has_litter.size == beds.size
+    invariant every at, litter in litter_of {
+      litter == at or (litter < beds.size and has_litter[litter])
+    }
+
+    if replace(edit has_litter[first], true) { continue }
 
     var members: List<Size> = [first]
     for at in likely_littermates(problem, beds, first) {
-      invariant are_litters(problem, beds, litter_of)
-      invariant every member in members { member < beds.size }
+      invariant are_litters(problem, beds, litter_of) and has_litter.size == beds.size
+      invariant has_litter[first] and every member in members { member < beds.size }
       invariant every other, litter in litter_of {
-        if litter == first { members.has(other) } else { litter == other or litter < first }
+        if litter == first {
+          members.has(other)
+        } else {
+          litter == other or (litter < beds.size and has_litter[litter])
+        }
       }
 
-      if litter_of[at] != at { continue }
+      if has_litter[at] { continue }
       if members.all(member => problem.must_part(beds[member].absence, beds[at].absence)) {
         members.push(at)
         litter_of[at] = first
+        has_litter[at] = true
       }
     }
   }
@@ -48,16 +75,16 @@ pub fn find_litters(problem: Problem, beds: [Bed]) -> List<LitterId> {
   litter_of
 }
 
-// The later puppies that must part from `first`. Any that must part from few of the others come
-// last, or they would shut out the real litter.
+// The puppies that must part from `first`. Any that must part from few of the others come last, or
+// they would shut out the real litter.
 fn likely_littermates(problem: Problem, beds: [Bed], first: Size) -> List<Size> {
   proved require first < beds.size and every bed in beds { bed.absence < problem.absences.size }
-  claim every at in result { first < at < beds.size }
+  claim every at in result { at < beds.size }
 
   apart = beds.filter(bed => problem.must_part(beds[first].absence, bed.absence))
   var ranked = List<(Int, Size)>()
   for at, bed in beds {
-    if at > first and apart.has(bed) {
+    if problem.must_part(beds[first].absence, bed.absence) {
       ranked.push((-apart.count(other => problem.must_part(bed.absence, other.absence)), at))
     }
   }
