@@ -106,15 +106,37 @@ fn first_branch(problem: Problem, start: [Bed]) -> Branch {
 
 fn covered(beds: [Bed]) -> Size { beds.count(bed => bed.host is not none) }
 
+// The positions of each home's beds, in order.
+fn guests_by_home(beds: [Bed], home_count: Size) -> List<List<Size>> {
+  proved require every bed in beds {
+    if bed.host is some(host) { host < home_count }
+  }
+
+  claim result.size == home_count and are_guests_of(result, beds)
+
+  var guests = List.filled(home_count, List<Size>())
+  for at, bed in beds {
+    invariant guests.size == home_count and are_guests_of(guests, beds[..at])
+
+    if bed.host is some(host) { guests[host].push(at) }
+  }
+
+  guests
+}
+
 // A puppy that shares a home with one that it must part from, and that home.
 fn first_clash(problem: Problem, beds: [Bed]) -> (AbsenceId, HostId)? {
-  proved require every bed in beds { bed.absence < problem.absences.size }
+  proved require every bed in beds {
+    bed.absence < problem.absences.size and if bed.host is some(host) { host < problem.homes.size }
+  }
+
   claim if result is none { have_no_clash(problem, beds) }
   claim if result is some((absence, _)) { absence < problem.absences.size }
 
+  guests = guests_by_home(beds, problem.homes.size)
   for bed in beds {
     host = bed.host else continue
-    if beds.any(other => other.host == host and problem.must_part(bed.absence, other.absence)) {
+    if guests[host].any(guest => problem.must_part(bed.absence, beds[guest].absence)) {
       return (bed.absence, host)
     }
   }
@@ -177,23 +199,14 @@ fn Branch.cover_one_more(
   claim @bans == old @bans
   claim result or @is_full(problem, limits)
 
-  var guests = List.filled(limits.size, List<Size>())
+  guests = guests_by_home(@beds, limits.size)
   var queue = Deque<Size>()
   for at, bed in @beds {
-    invariant every host, here in guests {
-      every guest in here { guest < at and @beds[guest].host == host }
-    }
-
-    invariant every host, here in guests { here.size == guest_count(@beds[..at], host) }
     invariant every done, earlier in @beds[..at] {
-      if earlier.host is some(host) {
-        host < guests.size and guests[host].has(done)
-      } else {
-        queue.items().has(done)
-      }
+      if earlier.host is none { queue.items().has(done) }
     }
 
-    if bed.host is some(host) { guests[host].push(at) } else { queue.push_back(at) }
+    if bed.host is none { queue.push_back(at) }
   }
 
   var search = ChainSearch {
@@ -202,8 +215,11 @@ fn Branch.cover_one_more(
     is_full: List.filled(limits.size, false),
   }
 
+  // For each litter, the homes where one of it has looked. The next would find nothing new there.
+  var seen_by = List.filled(@beds.size, BitSet())
   while search.queue.pop_front() is some(at) {
     invariant search.is_sound(problem, limits, @beds)
+    invariant @has_searched_all(litter_of, search, seen_by)
     invariant every other in 0..@beds.size {
       if search.is_done_with(@beds, other) {
         @has_tried_all(problem, limits, litter_of, search, other)
@@ -213,9 +229,11 @@ fn Branch.cover_one_more(
     if @beds[at].is_standing { continue }
 
     absence = @beds[at].absence
+    litter = litter_of[at]
     hosts = problem.absences[absence].allowed_hosts
     for tried, host in hosts {
       invariant search.is_sound(problem, limits, @beds)
+      invariant @has_searched_all(litter_of, search, seen_by)
       invariant every done in hosts[..tried] { @has_tried(limits, litter_of, search, at, done) }
       invariant every other in 0..@beds.size {
         if other != at and search.is_done_with(@beds, other) {
@@ -223,10 +241,12 @@ fn Branch.cover_one_more(
         }
       }
 
-      if limits[host] == 0 or search.is_full[host] or @is_banned(absence, host) { continue }
+      if seen_by[litter].has(host) or limits[host] == 0 or search.is_full[host] { continue }
+      if @is_banned(absence, host) { continue }
+      seen_by[litter].add(host)
 
       // A littermate's bed is the only one to be had here, however many are spare.
-      if guests[host].first_where(guest => litter_of[guest] == litter_of[at]) is some(littermate) {
+      if guests[host].first_where(guest => litter_of[guest] == litter) is some(littermate) {
         search.push_out([littermate], at)
       } else if guests[host].size >= limits[host] {
         search.push_out(guests[host], at)

@@ -8,7 +8,7 @@ pub type LitterId = Size
 
 pub spec fn are_litters(problem: Problem, beds: [Bed], litter_of: [LitterId]) -> Bool {
   litter_of.size == beds.size and every a in 0..beds.size {
-    every b in 0..beds.size {
+    litter_of[a] < beds.size and every b in 0..beds.size {
       if a != b and litter_of[a] == litter_of[b] {
         problem.are_apart(beds[a].absence, beds[b].absence)
       }

@@ -68,6 +68,13 @@ def check_crossing_groups():
         roster["keep_apart"] = litters_of(names) + [names[first_male::2]]
         assert plan(f"males from P{first_male}", 10, roster) == (140, 0, True)
 
+    # No matching shows that this school's plan is the fullest, so the search uses all of its tries.
+    for puppy in roster["puppies"][60:66]:
+        puppy["needs_fenced_garden"] = True
+    for host in roster["hosts"][:2]:
+        host["has_fenced_garden"] = True
+    assert plan("two gardens for one litter", 10, roster)[:2] == (154, 0)
+
     # Speed isn't bought with worse plans, so each has to match the score that a much slower search got.
     to_match = [(168, 0), (56, 0), (10, 0), (98, 0), (98, 0), (190, 3), (252, 0), (140, 0), (70, 0), (196, 0), (252, 0), (140, 1)]
     for seed, score in enumerate(to_match):

@@ -19,6 +19,17 @@ spec fn Branch.is_full(self, problem: Problem, limits: [Limit]) -> Bool {
   }
 }
 
+// Each home's list has the positions of just its beds.
+spec fn are_guests_of(guests: [List<Size>], beds: [Bed]) -> Bool {
+  every host, here in guests {
+    here.size == guest_count(beds, host)
+      and every guest in here { guest < beds.size and beds[guest].host == host }
+  }
+    and every at, bed in beds {
+      if bed.host is some(host) { host < guests.size and guests[host].has(at) }
+    }
+}
+
 spec fn could_have(problem: Problem, beds: [Bed], at: Size, place: HostId?) -> Bool {
   at < beds.size
     and not beds[at].is_standing
@@ -87,11 +98,35 @@ spec fn Branch.has_tried(
 ) -> Bool {
   if at >= @beds.size or litter_of.size != @beds.size { return false }
   limits.get(host) == 0
-    or search.is_full.get(host) == true
     or @is_banned(@beds[at].absence, host)
-    or any guest, bed in @beds {
-      bed.host == host and litter_of[guest] == litter_of[at] and search.is_pushed(guest)
+    or @has_searched(litter_of, search, litter_of[at], host)
+}
+
+// Every guest here that could make room for one of this litter has been pushed.
+spec fn Branch.has_searched(
+  self,
+  litter_of: [LitterId],
+  search: ChainSearch,
+  litter: Int,
+  host: HostId,
+) -> Bool {
+  litter_of.size == @beds.size
+    and (search.is_full.get(host) == true or any guest, bed in @beds {
+      bed.host == host and litter_of[guest] == litter and search.is_pushed(guest)
+    })
+}
+
+spec fn Branch.has_searched_all(
+  self,
+  litter_of: [LitterId],
+  search: ChainSearch,
+  seen_by: [BitSet],
+) -> Bool {
+  seen_by.size == @beds.size and every litter, seen in seen_by {
+    every host: HostId {
+      if seen.has(host) { @has_searched(litter_of, search, litter, host) }
     }
+  }
 }
 
 spec fn Branch.has_tried_all(
