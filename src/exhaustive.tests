@@ -43,7 +43,7 @@ fn judge_night(school: Roster, entry: Entry, night: Int, edit standing: Standing
 
   if guests.size >= host.limit { return "host full" }
   housemates = guests + at_home_with(school, host, night)
-  if housemates.any(other => are_grouped(school, puppy, other)) { return "kept apart" }
+  if housemates.any(other => must_part(school, puppy, other)) { return "kept apart" }
   standing[(puppy_id, night)] = host_id
   none
 }
@@ -118,9 +118,9 @@ fn next_places(school: Roster, night: Int, start: Arrangement) -> List<Int> {
     var is_allowed = is_free(school, host, night)
       and suits(host, puppy, night)
       and start.count(place => place == id) < host.limit
-      and not at_home_with(school, host, night).any(own => are_grouped(school, puppy, own))
+      and not at_home_with(school, host, night).any(own => must_part(school, puppy, own))
     for other, place in start {
-      if place == id and are_grouped(school, puppy, school.puppies[other]) { is_allowed = false }
+      if place == id and must_part(school, puppy, school.puppies[other]) { is_allowed = false }
     }
 
     if is_allowed { places.push(id) }
@@ -142,8 +142,9 @@ fn at_home_with(school: Roster, host: Host, night: Int) -> List<Puppy> {
   school.puppies.filter(own => own.raised_by == host.name and not includes(own.away, night))
 }
 
-fn are_grouped(school: Roster, a: Puppy, b: Puppy) -> Bool {
-  school.keep_apart.any(group => group.has(a.name) and group.has(b.name))
+fn must_part(school: Roster, a: Puppy, b: Puppy) -> Bool {
+  [a, b].any(puppy => puppy.cannot_live_with.has(:dogs))
+    or school.keep_apart.any(group => group.has(a.name) and group.has(b.name))
 }
 
 pub fn suits(host: Host, puppy: Puppy, night: Int) -> Bool {

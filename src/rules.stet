@@ -199,4 +199,27 @@ pub proof fn rules_hold_for_the_roster(
       }
     }
   }
+
+  // A puppy that can't live with dogs is never one of two guests.
+  claim every a, guest in problem.absences {
+    every b in 0..problem.absences.size {
+      if a != b
+          and host_on(problem, routes, a, night) is some(host)
+          and host_on(problem, routes, b, night) == host {
+        not school.puppies[guest.puppy].cannot_live_with.has(:dogs)
+      }
+    }
+  }
+
+  // If a guest joins a host's own puppy, both can live with dogs.
+  claim every id, guest in problem.absences {
+    if host_on(problem, routes, id, night) is some(host) {
+      every own in school.puppies {
+        if own.raised_by == school.hosts[host].name {
+          not own.cannot_live_with.has(:dogs)
+            and not school.puppies[guest.puppy].cannot_live_with.has(:dogs)
+        }
+      }
+    }
+  }
 }

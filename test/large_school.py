@@ -92,6 +92,7 @@ def check_plan(roster, rows):
         assert not any((own, night) in away for own in raised[host_name]), f"{host_name} is on holiday"
         present = names | raised[host_name]
         assert len(present) == 1 or all(len(present.intersection(group)) <= 1 for group in roster["keep_apart"])
+        assert len(present) == 1 or not any("dogs" in puppies[name]["cannot_live_with"] for name in present)
         for name in names:
             hours_left_alone["young" if is_young(puppies[name], night, away) else "older"].add(host["hours_alone"])
             assert set(puppies[name]["cannot_live_with"]).isdisjoint(host["lives_with"])
