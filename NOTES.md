@@ -1,16 +1,14 @@
 # Notes
 
 ## Open questions about the spec
-- Does `keep_apart` count a puppy that's at home with its raiser? The ticket for `raised_by` doesn't say,
-  but the puppy lives there, so rule 3 is taken to cover it. A host therefore never boards a puppy that's
-  in a group with their own, even if that leaves nights uncovered.
-- Should a host's own puppy count as `dogs` for a guest's `cannot_live_with`? For now it doesn't, just as
-  other guests don't. Suitability goes only by `lives_with`.
+None.
 
 ## Rules that must always hold
 1. Each night that a puppy is away, it has exactly one host or is flagged as uncovered.
 2. No home has more guests on a night than its limit. A host's own puppy isn't a guest.
 3. Puppies that must be kept apart never spend a night in the same home, even if one of them lives there.
+   That holds in both plans, whatever was agreed. Two must be kept apart if they're in one `keep_apart`
+   group, or if either can't live with `dogs`.
 4. A puppy only stays with a household that passed the old suitability check, and is free that night.
 5. Fewer handovers are never bought with more uncovered nights. The whole-stay plan never has more
    uncovered nights than the old method's, and only has more handovers if it covers more nights.
@@ -21,7 +19,10 @@
 8. The report lists every agreed night that doesn't stand exactly once, with the first reason that applies.
 9. In both plans, and whatever was agreed, no puppy is sent to a host on a night when a puppy that they
    raise is away. The host isn't free then, and `raised_by` changes no other free night.
-10. A roster without `raised_by` gets the same answers as before there was such a field, as fast.
+10. A roster without `raised_by`, whose puppies can all live with dogs, gets the same plans as before there
+    was such a field, as fast.
+11. Speed isn't bought with worse plans. A quicker search gets no less cover and, for the same cover, no
+    more handovers. Where the report said that no plan can cover more nights, it still does.
 
 ## Other rules
 - Uncovered nights are compared in total. When beds run short, the puppy that goes without may not be
@@ -37,8 +38,8 @@
 - A roster is refused if it has an unknown field, a puppy that's away before its birth, or the year 0.
 - A host whose limit is 0 gets no guests.
 - A `raised_by` of null is the same as none. A blank one is a mistake, like any name that isn't a host's.
-- An agreed night with a host whose own puppy must be kept from the guest has the reason `kept apart`,
-  unless an earlier reason applies.
+- An agreed night that's lost to a host's own puppy, or because a puppy can't live with dogs, has the reason
+  `kept apart`, unless an earlier reason applies. Suitability goes only by `lives_with`.
 - The same roster and agreed stays always get the same plan, but a small change to either may move any
   night that isn't standing.
 - Two agreed entries are for one puppy if its names read the same, even if it isn't in the roster. If

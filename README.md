@@ -102,6 +102,9 @@ A household suits a puppy if it has nothing that the puppy can't live with, has 
 is needed, and leaves it alone for at most 4 hours, or 2 if it's under 26 weeks old when the absence
 begins.
 
+A puppy that can't live with `dogs` is also kept apart from every other puppy, as if each pair were a
+`keep_apart` group. It gets a home to itself, even if that leaves nights uncovered.
+
 ### Hosts who are raisers too
 If a puppy lives with one of the hosts whenever it isn't away, name that host in `raised_by`, spelled
 just as in `hosts`. Any other name is a mistake.
@@ -115,7 +118,8 @@ just as in `hosts`. Any other name is a mistake.
 - `limit` counts only guests. Nights at home aren't listed or counted.
 - `keep_apart` holds at home too, so Chen never gets a puppy that's in a group with Alfie. Such an agreed
   night has the reason `kept apart`.
-- Alfie doesn't count as `dogs`. If he should, put that in Chen's `lives_with`.
+- So does `dogs`. Chen never gets a puppy that can't live with dogs, and if Alfie can't, Chen gets no
+  guests at all.
 
 ## How it plans
 The old method (legacy/boarding.py) keeps a puppy in last night's bed if it can, and otherwise takes

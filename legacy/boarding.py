@@ -27,7 +27,7 @@ class Household:
     hours_alone: int = 0
     lives_with: frozenset[str] = frozenset()
     has_fenced_garden: bool = False
-    raises: frozenset[str] = frozenset()  # The names of its own puppies.
+    raises: frozenset[Puppy] = frozenset()  # Its own puppies.
 
     def is_free(self, night):
         return any(first <= night <= last for first, last in self.free)
@@ -60,10 +60,11 @@ def place_night_by_night(absences, households, keep_apart, standing=()):
 
     A puppy stays where it slept last night if it can, and otherwise takes the first bed on the
     list. Nothing looks ahead, and no puppy is moved to make room for another. `keep_apart` has
-    groups of puppies' names, and no two in a group may share a home.
+    groups of puppies' names, and no two in a group may share a home. A puppy that can't live with
+    dogs is kept apart from every other.
 
     A household takes no guests while a puppy that it raises is away. At home, that puppy uses up
-    no bed, but still has to be kept apart from its groups.
+    no bed, but still has to be kept apart.
 
     `standing` is laid out like the result, and has the beds that families have agreed to. The
     caller has checked that they fit. Each night they're taken before any other.
@@ -72,6 +73,12 @@ def place_night_by_night(absences, households, keep_apart, standing=()):
     for group in keep_apart:
         for name in group:
             apart_from[name].update(group)
+
+    puppies = {absence.puppy for absence in absences}.union(*(home.raises for home in households))
+    everyone = {puppy.name for puppy in puppies}
+    alone = {puppy.name for puppy in puppies if "dogs" in puppy.cannot_live_with}
+    for name in everyone:
+        apart_from[name].update(everyone if name in alone else alone)
 
     away = defaultdict(list)
     for index, absence in enumerate(absences):
@@ -84,7 +91,8 @@ def place_night_by_night(absences, households, keep_apart, standing=()):
             if home is not None:
                 agreed[absences[index].first_night + timedelta(days=offset)][index] = home
 
-    raisers = {name: home.name for home in households for name in home.raises}
+    raised = {home.name: {puppy.name for puppy in home.raises} for home in households}
+    raisers = {puppy.name: home.name for home in households for puppy in home.raises}
     suitable = [[home for home in households if is_suitable(home, absence)] for absence in absences]
     beds = [[] for _ in absences]
     for night in sorted(away):
@@ -99,7 +107,7 @@ def place_night_by_night(absences, households, keep_apart, standing=()):
                 here = guests.get(home.name)
                 if here is None or len(here) >= home.limit:
                     continue
-                if here.isdisjoint(apart_from[name]) and home.raises.isdisjoint(apart_from[name]):
+                if here.isdisjoint(apart_from[name]) and raised[home.name].isdisjoint(apart_from[name]):
                     here.add(name)
                     beds[index].append(home)
                     return True

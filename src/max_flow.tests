@@ -1,5 +1,5 @@
 // A model of the fullest cover, for schools that are too large to search exhaustively. It only
-// works if each puppy is in exactly one group, and none is raised by a host.
+// works if each puppy is in exactly one group and can live with dogs, and none is raised by a host.
 import graph { Network }
 import ./exhaustive { includes, suits }
 import ./roster { Roster }

@@ -23,7 +23,7 @@ def place_night_by_night(school, trips, standing):
 def _households(school):
     raised = defaultdict(list)
     for puppy in school.puppies:
-        raised[puppy.raised_by].append(puppy.name)
+        raised[puppy.raised_by].append(_puppy(puppy))
 
     return [
         boarding.Household(
@@ -39,14 +39,15 @@ def _households(school):
     ]
 
 
+def _puppy(puppy):
+    return boarding.Puppy(
+        name=puppy.name,
+        born=puppy.born,
+        cannot_live_with=frozenset(company.value for company in puppy.cannot_live_with),
+        needs_fenced_garden=puppy.needs_fenced_garden,
+    )
+
+
 def _absences(school, trips):
-    puppies = [
-        boarding.Puppy(
-            name=puppy.name,
-            born=puppy.born,
-            cannot_live_with=frozenset(company.value for company in puppy.cannot_live_with),
-            needs_fenced_garden=puppy.needs_fenced_garden,
-        )
-        for puppy in school.puppies
-    ]
+    puppies = [_puppy(puppy) for puppy in school.puppies]
     return [boarding.Absence(puppies[trip.puppy], trip.dates.first_night, trip.dates.last_night) for trip in trips]

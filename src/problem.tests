@@ -23,11 +23,12 @@ test "a puppy can grow into a home between two absences" {
   expect Problem.from_roster(school).absences.map(absence => absence.allowed_hosts) == [[], [0]]
 }
 
-test "a host's own puppy doesn't count as living with dogs" {
+test "a host's own puppy bars a guest that can't live with dogs, though the host is suitable" {
   var school = sketch(["x", "."], ["1"])
   school.puppies[0].cannot_live_with = [:dogs]
   school.puppies[1].raised_by = "host 0"
-  expect Problem.from_roster(school).absences[0].allowed_hosts == [0]
+  absence = Problem.from_roster(school).absences[0]
+  expect absence.is_suitable(0) and absence.allowed_hosts == []
 }
 
 test "dates, limits and groups reach the old placement" {

@@ -227,8 +227,14 @@ pub fn Roster.holidays(self) -> Map<Text, List<Span>> {
   holidays
 }
 
+// Every other puppy is a dog, so one that can't live with dogs needs a home to itself.
+pub fn Puppy.lives_alone(self) -> Bool { @cannot_live_with.has(:dogs) }
+
 pub spec fn Roster.keeps_apart(self, a: PuppyId, b: PuppyId) -> Bool {
-  a != b and @keep_apart.any(group => group.has(@puppies[a].name) and group.has(@puppies[b].name))
+  a != b
+    and (@puppies[a].lives_alone()
+      or @puppies[b].lives_alone()
+      or @keep_apart.any(group => group.has(@puppies[a].name) and group.has(@puppies[b].name)))
 }
 
 // Returns the puppies that mustn't share a home with this one.
@@ -236,10 +242,14 @@ pub fn Roster.apart_from(self, puppy: PuppyId) -> List<PuppyId> {
   require puppy < @puppies.size
   claim every other in 0..@puppies.size { result.has(other) == @keeps_apart(puppy, other) }
 
+  lives_alone = @puppies[puppy].lives_alone()
   groups = @keep_apart.filter(group => group.has(@puppies[puppy].name))
   var others = List<PuppyId>()
   for id, other in @puppies {
-    if id != puppy and groups.any(group => group.has(other.name)) { others.push(id) }
+    if id == puppy { continue }
+    if lives_alone or other.lives_alone() or groups.any(group => group.has(other.name)) {
+      others.push(id)
+    }
   }
 
   others

@@ -116,7 +116,7 @@ pub fn varied_school(seed: u64, puppy_count: Size, host_count: Size, night_count
 }
 
 // Up to six litters of up to ten, which are all away at about the same time. There are about as
-// many beds as puppies, and no puppy is in two groups.
+// many beds as puppies, and a puppy is only kept apart from its own litter.
 pub fn school_of_litters(seed: u64) -> Roster {
   var rng = random.new(seed)
   var school = sketch([], [])
@@ -126,7 +126,7 @@ pub fn school_of_litters(seed: u64) -> Roster {
       name: "puppy {school.puppies.size + at}",
       born,
       away: [around_midweek(edit rng)],
-      cannot_live_with: Company.all.filter(_ => rng.chance(0.1)),
+      cannot_live_with: Company.all.filter(company => rng.chance(0.1) and company != :dogs),
       needs_fenced_garden: rng.chance(0.3),
     })
 

@@ -71,12 +71,18 @@ class Placement(unittest.TestCase):
 
     def test_a_raiser_takes_no_guests_while_any_of_their_own_puppies_is_away(self):
         absences = [away("Alfie", 1, 6), away("Bess", 2, 3), away("Cleo", 5, 5)]
-        raiser = home(limit=3, raises=frozenset({"Bess", "Cleo"}))
+        raiser = home(limit=3, raises=frozenset({absences[1].puppy, absences[2].puppy}))
         self.assertEqual(place(absences, [raiser]), ["B--B-B", "--", "-"])
 
     def test_a_puppy_at_home_takes_no_bed_but_is_kept_apart(self):
-        raiser = home(raises=frozenset({"Cleo"}))
+        raiser = home(raises=frozenset({away("Cleo").puppy}))
         self.assertEqual(place([away("Alfie"), away("Bess")], [raiser], [["Alfie", "Cleo"]]), ["-", "B"])
+
+    def test_a_puppy_that_cannot_live_with_dogs_has_a_home_to_itself(self):
+        alfie, bess = away("Alfie"), away("Bess", cannot_live_with=frozenset({"dogs"}))
+        for first, second in [(alfie, bess), (bess, alfie)]:
+            self.assertEqual(place([first, second], [home(limit=2)]), ["B", "-"])
+            self.assertEqual(place([first], [home(raises=frozenset({second.puppy}))]), ["-"])
 
 
 unittest.main()
