@@ -9,6 +9,7 @@ part proofs/coverage
 
 import bitset { BitSet }
 import ./litters { LitterId, are_litters, find_large_litters, find_litters }
+import ./loners
 import ./one_night {
   Bed, is_rearrangement, are_within_limits, covered_count, is_fullest_on, guest_count,
   have_no_clash, limits_on, obeys_rules_on, suits,
@@ -72,6 +73,24 @@ pub fn fullest(
     next = branches.pop() else break
     branch = next.filled(problem, limits, litter_of)
     if covered(branch.beds) <= covered(best) { continue }
+
+    // A home is either for a loner or for puppies that can share. Deciding that for one puppy at a
+    // time would use up the tries.
+    if loners.home_in_dispute(problem, limits, branch.beds) is some(home) {
+      for_sharers = branch.with_bans(home, other => problem.lives_alone(other))
+      for_loner = branch
+        .with_bans(home, other => not problem.lives_alone(other))
+        .filled(problem, limits, litter_of)
+
+      // The last is tried first. That's the loner's if it needs so large a home, and no one loses a
+      // bed.
+      is_loner_first = covered(for_loner.beds) == covered(branch.beds)
+        and not loners.fit_in_smaller_homes(problem, limits, start, limits[home])
+      branches.append(
+        if is_loner_first { [for_sharers, for_loner] } else { [for_loner, for_sharers] }
+      )
+      continue
+    }
 
     (absence, host) = first_clash(problem, branch.beds) else {
       best = branch.beds

@@ -1,7 +1,9 @@
 import ./exhaustive
 import ./roster { Roster }
 import ./rules
-import ./sketches { first_night, random_school, school_with_males, sketch, varied_school }
+import ./sketches {
+  first_night, random_school, school_with_loners, school_with_males, sketch, varied_school,
+}
 
 // For a problem that has only one night.
 fn arranged(to_solve: Problem, max_tries: Size = 5000) -> Arrangement {
@@ -40,6 +42,11 @@ test "a litter is spread over homes that could each take all of it" {
 test "in any order, males with too few homes don't use up the search's tries" (seed: u64) {
   found = arranged(Problem.from_roster(school_with_males(seed, 10, 27)))
   expect found.is_best and found.beds.count(bed => bed.host is none) == 30 - 27
+}
+
+test "puppies that can't live with dogs leave the large homes to those that can share" (seed: u64) {
+  expect arranged(Problem.from_roster(school_with_loners(seed, 8))).beds
+    .all(bed => bed.host is not none)
 }
 
 test "a search that's cut short says so, and still keeps puppies apart" {

@@ -17,6 +17,7 @@ pub data Absence {
   allowed_hosts: List<HostId>,
   barred_hosts: List<HostId>,
   apart_from: BitSet,  // Of PuppyIds. It may have most of the school, and every search asks it.
+  lives_alone: Bool,   // Its puppy can't live with dogs, so it's kept apart from every other.
 }
 
 // There's a home for each of the roster's hosts and an absence for each trip, in the same order.
@@ -36,6 +37,12 @@ pub type Problem {
   claim every a in @absences {
     not a.apart_from.has(a.puppy)
       and every b in @absences { a.apart_from.has(b.puppy) == b.apart_from.has(a.puppy) }
+  }
+
+  claim every a in @absences {
+    every b in @absences {
+      if a.lives_alone and not b.lives_alone { a.apart_from.has(b.puppy) }
+    }
   }
 
   claim @standing.size == @absences.size and every id, absence in @absences {
@@ -137,6 +144,7 @@ pub fn Problem.from_roster(school: Roster) -> Problem {
       allowed_hosts,
       barred_hosts,
       apart_from: BitSet.of(apart_from),
+      lives_alone: school.puppies[trips[id].puppy].lives_alone(),
     }
   })
 
@@ -203,6 +211,8 @@ pub fn Problem.must_part(self, a: AbsenceId, b: AbsenceId) -> Bool {
 
   @absences[a].apart_from.has(@absences[b].puppy)
 }
+
+pub fn Problem.lives_alone(self, id: AbsenceId) -> Bool { @absences[id].lives_alone }
 
 pub spec fn Problem.is_away(self, id: Int, night: Int) -> Bool {
   @absences.get(id) is some(absence) and absence.span.has(night)

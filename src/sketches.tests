@@ -163,6 +163,18 @@ pub fn school_with_males(seed: u64, litter_count: Size, host_count: Size) -> Ros
   school
 }
 
+// One night for a school in any order, a third of whose hosts take two and the rest three. There
+// are just enough beds if each puppy that can't live with dogs gets one of the smaller homes.
+pub fn school_with_loners(seed: u64, loner_count: Size) -> Roster {
+  var rng = random.new(seed)
+  var hosts = List.filled(loner_count, "2"[..]) + List.filled(2 * loner_count, "3"[..])
+  rng.shuffle(edit hosts)
+  var school = sketch(List.filled(7 * loner_count, "x"[..]), hosts)
+  for edit loner in school.puppies[..loner_count] { loner.cannot_live_with = [:dogs] }
+  rng.shuffle(edit school.puppies)
+  school
+}
+
 // Has hosts raise some of the puppies. A host may get several.
 pub fn with_raisers(seed: u64, take school: Roster) -> Roster {
   var rng = random.new(seed +% 1)
