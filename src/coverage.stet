@@ -50,7 +50,8 @@ pub fn fullest(
   limits = problem.homes.map(home => home.limit_on(night))
   litter_of = find_litters(problem, start)
   root = first_branch(problem, start)
-  ceiling = covered(root.filled(problem, limits, find_large_litters(problem, start)).beds)
+  by_large_litters = root.filled(problem, limits, find_large_litters(problem, start))
+  ceiling = min(covered(by_large_litters.beds), loners.most_covered(problem, limits, start))
   var best = copy start
   var branches: List<Branch> = [root]
   prove limits == limits_on(problem, night)

@@ -49,6 +49,14 @@ test "puppies that can't live with dogs leave the large homes to those that can 
     .all(bed => bed.host is not none)
 }
 
+test "a plain shortage of homes for loners doesn't use up the search's tries" (seed: u64) {
+  var school = school_with_loners(seed, 8)
+  for edit host in school.hosts { host.limit = 3 }
+  school.hosts.truncate(school.hosts.size - 3)
+  found = arranged(Problem.from_roster(school))
+  expect found.is_best and found.beds.count(bed => bed.host is none) == 3
+}
+
 test "a search that's cut short says so, and still keeps puppies apart" {
   ring = List.filled_by(5, id => (id, (id + 1) % 5))
   to_solve = Problem.from_roster(sketch(List.filled(5, "x"[..]), ["3", "3"], keep_apart: ring))

@@ -1,5 +1,5 @@
 #!/usr/bin/env python3
-"""Times schools in which a large group cuts across the litters."""
+"""Times schools in which a large group, or puppies that can't live with dogs, cut across the litters."""
 import random
 import sys
 
@@ -44,4 +44,14 @@ def random_crossing_school(seed):
     return roster
 
 
+def check_loners():
+    """The 210 that can share fill 70 homes, which leaves 20 for the 30 that can't."""
+    roster, names = fortnight(240, 90)
+    roster["keep_apart"] = litters_of(names)
+    for puppy in random.Random(1).sample(roster["puppies"], 30):
+        puppy["cannot_live_with"] = ["dogs"]
+    assert plan("30 that can't live with dogs", 10, roster) == (140, 0, True)
+
+
 check_crossing_groups()
+check_loners()
