@@ -794,3 +794,39 @@ test "an agreed night that's lost because a puppy can't live with dogs is report
 
     """
 }
+
+test "two puppies in one group can't have one raiser" {
+  var school = named(sketch(["", "..xxxx"], [all_july(1), all_july(1)]), "Alfie Bess", "Chen Patel")
+  for edit puppy in school.puppies { puppy.raised_by = "Chen" }
+  school.keep_apart = [["Alfie", "Bess"]]
+  expect run_on(json.encode(school)) == 1 and Stdout.out == ""
+  expect Log.lines
+    == ["holiday-cover: puppies: Alfie and Bess must be kept apart, but Chen raises both"]
+}
+
+test "a puppy that can't live with dogs can't share a raiser, even if neither is ever away" {
+  var school = named(sketch(["", ""], [all_july(1), all_july(1)]), "Alfie Bess", "Chen Patel")
+  for edit puppy in school.puppies { puppy.raised_by = "Chen" }
+  school.puppies[each(0, 1)].cannot_live_with = [:dogs]
+  expect run_on(json.encode(school), ["--stays"]) == 1 and Stdout.out == ""
+  expect Log.lines
+    == ["holiday-cover: puppies: Alfie and Bess must be kept apart, but Chen raises both"]
+}
+
+test "two puppies can have one raiser if each is only kept apart from a third" {
+  var school = named(
+    sketch(["..xxxx", "..xxxx", ".......xx"], [all_july(1), all_july(2)]),
+    "Alfie Bess Cleo",
+    "Chen Patel",
+  )
+  for id in [0, 1] { school.puppies[id].raised_by = "Chen" }
+  school.keep_apart = [["Alfie", "Cleo"], ["Bess", "Cleo"]]
+  expect run_on(json.encode(school), ["--stays"]) == 0
+  expect Stdout.out.lines() == [
+    "[",
+    `{"puppy":"Alfie","host":"Patel","first_night":"2027-07-03","last_night":"2027-07-06"},`,
+    `{"puppy":"Bess","host":"Patel","first_night":"2027-07-03","last_night":"2027-07-06"},`,
+    `{"puppy":"Cleo","host":"Patel","first_night":"2027-07-08","last_night":"2027-07-09"}`,
+    "]",
+  ]
+}
