@@ -142,7 +142,7 @@ fn at_home_with(school: Roster, host: Host, night: Int) -> List<Puppy> {
   school.puppies.filter(own => own.raised_by == host.name and not includes(own.away, night))
 }
 
-fn must_part(school: Roster, a: Puppy, b: Puppy) -> Bool {
+pub fn must_part(school: Roster, a: Puppy, b: Puppy) -> Bool {
   [a, b].any(puppy => puppy.cannot_live_with.has(:dogs))
     or school.keep_apart.any(group => group.has(a.name) and group.has(b.name))
 }

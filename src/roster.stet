@@ -60,6 +60,18 @@ pub fn Roster.parse(source: [u8]) -> Roster {
     }
   }
 
+  // Two puppies that live in one home are in no group together, and both can live with dogs.
+  claim if succeeds {
+    every a, first in result.puppies {
+      every b, second in result.puppies {
+        if a != b and first.raised_by is not none and first.raised_by == second.raised_by {
+          not first.cannot_live_with.has(:dogs)
+            and not result.keep_apart.any(group => group.has(first.name) and group.has(second.name))
+        }
+      }
+    }
+  }
+
   // Unknown fields are refused, or a misspelled keep_apart would silently be dropped.
   roster = json.decode_strict<Roster>(source) catch e { fail InvalidRoster { message: "{e}" } }
 

@@ -1,3 +1,6 @@
+import ./exhaustive
+import ./sketches { varied_school, with_raisers }
+
 const valid = `
   {
     "puppies": [
@@ -103,6 +106,30 @@ test "a raiser has to be spelled just as in hosts" {
   wrong = json.quote(each("Okafor", "chen", "Chen ", "Bess", "UNCOVERED", " ", ""))
   expect complaint(`"away": []`, `"away": [], "raised_by": ` + wrong)
     == "puppies: Cleo is raised by {wrong}, but no host has that name"
+}
+
+test "a roster is refused just if two that must part have one raiser, and they're named" (
+  seed: u64,
+) {
+  school = with_raisers(seed, varied_school(seed, 6, 3, 6))
+  var fair_complaints = List<Text>()
+  for a in school.puppies {
+    raiser = a.raised_by else continue
+    for b in school.puppies {
+      if a.name != b.name and b.raised_by == raiser and exhaustive.must_part(school, a, b) {
+        fair_complaints.push(
+          "puppies: {a.name} and {b.name} must be kept apart, but {raiser} raises both"
+        )
+      }
+    }
+  }
+
+  _ = Roster.parse(json.encode(school)) catch e {
+    expect fair_complaints.has(e.message)
+    return
+  }
+
+  expect fair_complaints == []
 }
 
 test "impossible dates and numbers are refused" {
