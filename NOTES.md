@@ -23,6 +23,7 @@ None.
     was such a field, as fast.
 11. Speed isn't bought with worse plans. A quicker search gets no less cover and, for the same cover, no
     more handovers. Where the report said that no plan can cover more nights, it still does.
+12. No roster is accepted in which two puppies that must be kept apart have one raiser, whatever their dates.
 
 ## Other rules
 - Uncovered nights are compared in total. When beds run short, the puppy that goes without may not be
@@ -36,6 +37,8 @@ None.
 - A host can't be named UNCOVERED, in any case, since its stays would read as uncovered nights.
 - A `keep_apart` group needs two or more puppies, each spelled just as it is in `puppies`.
 - A roster is refused if it has an unknown field, a puppy that's away before its birth, or the year 0.
+- If several pairs that must be kept apart each have one raiser, the error names the first in the roster, and
+  only once the roster has no other mistake.
 - A host whose limit is 0 gets no guests.
 - A `raised_by` of null is the same as none. A blank one is a mistake, like any name that isn't a host's.
 - An agreed night that's lost to a host's own puppy, or because a puppy can't live with dogs, has the reason

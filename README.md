@@ -120,6 +120,7 @@ just as in `hosts`. Any other name is a mistake.
   night has the reason `kept apart`.
 - So does `dogs`. Chen never gets a puppy that can't live with dogs, and if Alfie can't, Chen gets no
   guests at all.
+- It's a mistake for one host to raise two puppies that must be kept apart, whatever their dates.
 
 ## How it plans
 The old method (legacy/boarding.py) keeps a puppy in last night's bed if it can, and otherwise takes

@@ -82,7 +82,30 @@ pub fn Roster.parse(source: [u8]) -> Roster {
   for puppy in roster.puppies { check_raiser(puppy, host_names) }
   for group in roster.keep_apart { check_group(group, puppy_names) }
   check_dates(roster)
+  check_housemates(roster)
   roster
+}
+
+// Two puppies with one raiser share a home whenever neither is away, which no plan could prevent.
+fn check_housemates(roster: Roster) {
+  claim if succeeds {
+    every a, first in roster.puppies {
+      every b, second in roster.puppies {
+        if first.raised_by is not none and first.raised_by == second.raised_by {
+          not roster.keeps_apart(a, b)
+        }
+      }
+    }
+  }
+
+  for id, puppy in roster.puppies {
+    raiser = puppy.raised_by else continue
+    for other in roster.apart_from(id) {
+      if roster.puppies[other].raised_by != raiser { continue }
+      pair = "{puppy.name} and {roster.puppies[other].name}"
+      fail InvalidRoster { message: "puppies: {pair} must be kept apart, but {raiser} raises both" }
+    }
+  }
 }
 
 // The year 0 is refused because the old module's dates, which are Python's, don't have it.

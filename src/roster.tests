@@ -1,5 +1,5 @@
 import ./exhaustive
-import ./sketches { varied_school, with_raisers }
+import ./sketches { varied_school, with_any_raisers }
 
 const valid = `
   {
@@ -111,7 +111,7 @@ test "a raiser has to be spelled just as in hosts" {
 test "a roster is refused just if two that must part have one raiser, and they're named" (
   seed: u64,
 ) {
-  school = with_raisers(seed, varied_school(seed, 6, 3, 6))
+  school = with_any_raisers(seed, varied_school(seed, 6, 3, 6))
   var fair_complaints = List<Text>()
   for a in school.puppies {
     raiser = a.raised_by else continue

@@ -2,6 +2,7 @@
 import random
 import time { Date }
 import ./agreed { Entry }
+import ./exhaustive { must_part }
 import ./nights { Dates }
 import ./roster { Company, Host, Puppy, Roster }
 
@@ -175,12 +176,26 @@ pub fn school_with_loners(seed: u64, loner_count: Size) -> Roster {
   school
 }
 
-// Has hosts raise some of the puppies. A host may get several.
-pub fn with_raisers(seed: u64, take school: Roster) -> Roster {
+// Has hosts raise some of the puppies. A host may get several, even two that must be kept apart.
+pub fn with_any_raisers(seed: u64, take school: Roster) -> Roster {
   var rng = random.new(seed +% 1)
   host_count = school.hosts.size
   for edit raised in school.puppies {
     if rng.chance(0.4) { raised.raised_by = "host {rng.below(host_count)}" }
+  }
+
+  school
+}
+
+// The same, but a valid roster: of two that must be kept apart, only the first keeps their raiser.
+pub fn with_raisers(seed: u64, start: Roster) -> Roster {
+  var school = with_any_raisers(seed, start)
+  for id in 0..school.puppies.size {
+    raised = school.puppies[id]
+    housemates = school.puppies[..id].filter(other => other.raised_by == raised.raised_by)
+    if housemates.any(other => must_part(school, raised, other)) {
+      school.puppies[id].raised_by = none
+    }
   }
 
   school

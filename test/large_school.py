@@ -62,6 +62,14 @@ def is_young(puppy, night, away):
     return night - date.fromisoformat(puppy["born"]).toordinal() < 26 * 7
 
 
+def can_share(roster, puppies):
+    names = {puppy["name"] for puppy in puppies}
+    return len(names) == 1 or (
+        not any("dogs" in puppy["cannot_live_with"] for puppy in puppies)
+        and all(len(names.intersection(group)) <= 1 for group in roster["keep_apart"])
+    )
+
+
 def check_plan(roster, rows):
     """Checks one method's table, and returns the totals that it adds up to."""
     beds, guests = {}, defaultdict(set)
@@ -90,9 +98,7 @@ def check_plan(roster, rows):
         assert len(names) <= host["limit"]
         assert any(night in nights(**dates) for dates in host["free"])
         assert not any((own, night) in away for own in raised[host_name]), f"{host_name} is on holiday"
-        present = names | raised[host_name]
-        assert len(present) == 1 or all(len(present.intersection(group)) <= 1 for group in roster["keep_apart"])
-        assert len(present) == 1 or not any("dogs" in puppies[name]["cannot_live_with"] for name in present)
+        assert can_share(roster, [puppies[name] for name in names | raised[host_name]])
         for name in names:
             hours_left_alone["young" if is_young(puppies[name], night, away) else "older"].add(host["hours_alone"])
             assert set(puppies[name]["cannot_live_with"]).isdisjoint(host["lives_with"])
@@ -158,8 +164,10 @@ def check_raisers(puppy_count, host_count):
         file.write(run(roster, "--stays"))
 
     rng = random.Random(2)
+    hosts, raised = [host["name"] for host in roster["hosts"]], defaultdict(list)
     for puppy in roster["puppies"][::3]:
-        puppy["raised_by"] = rng.choice(roster["hosts"])["name"]
+        puppy["raised_by"] = rng.choice([name for name in hosts if can_share(roster, [puppy, *raised[name]])])
+        raised[puppy["raised_by"]].append(puppy)
 
     afresh = run(roster).split("\n\n")
     replanned = run(roster, "--agreed", "agreed.json").split("\n\n")
