@@ -46,7 +46,7 @@ pub spec fn has_known_hosts(problem: Problem, route: Route) -> Bool {
 pub fn Board.new(problem: Problem, routes: [Route]) -> Board {
   proved require accounts_for_every_night(problem, routes)
   proved require every route in routes { has_known_hosts(problem, route) }
-  claim result.problem == problem and result.routes == routes
+  claim identical(result.problem, problem) and result.routes == routes
 
   var draft = Board.empty(problem)
   for id, route in routes { draft.set_route(id, route) }
@@ -54,7 +54,7 @@ pub fn Board.new(problem: Problem, routes: [Route]) -> Board {
 }
 
 fn Board.empty(problem: Problem) -> Board {
-  claim result.problem == problem
+  claim identical(result.problem, problem)
 
   var rooms = Map<Night, List<Room>>()
   for night, _ in problem.absences_by_night() {
@@ -87,7 +87,7 @@ pub fn Board.guests(self, night: Night, host: HostId) -> [AbsenceId] {
 // This doesn't ask whether there's room, so that two puppies can swap homes a step at a time.
 pub fn Board.set_bed(edit self, id: AbsenceId, night: Night, bed: HostId?) {
   proved require @problem.is_away(id, night) and has_known_hosts(@problem, [bed])
-  claim @problem == old @problem
+  claim identical(@problem, old @problem)
   claim @routes == (old @routes).with_item_at(
     id,
     (old @routes)[id].with_item_at(night - @problem.absences[id].span.first, bed),
@@ -103,7 +103,7 @@ pub fn Board.set_bed(edit self, id: AbsenceId, night: Night, bed: HostId?) {
 pub fn Board.set_route(edit self, id: AbsenceId, route: Route) {
   proved require id < @routes.size and route.size == @routes[id].size
   proved require has_known_hosts(@problem, route)
-  claim @problem == old @problem and @routes == (old @routes).with_item_at(id, route)
+  claim identical(@problem, old @problem) and @routes == (old @routes).with_item_at(id, route)
 
   first = @problem.absences[id].span.first
   for offset, bed in route {
@@ -117,7 +117,7 @@ pub fn Board.set_route(edit self, id: AbsenceId, route: Route) {
 // Takes an absence off the board, apart from its standing beds, and returns the route that it had.
 pub fn Board.lift(edit self, id: AbsenceId) -> Route {
   proved require id < @routes.size
-  claim @problem == old @problem and result == (old @routes)[id]
+  claim identical(@problem, old @problem) and result == (old @routes)[id]
   claim @routes == (old @routes).with_item_at(id, @problem.standing[id])
 
   route = @routes[id]

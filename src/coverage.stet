@@ -3,8 +3,7 @@
 // If only littermates must be kept apart, this is a maximum matching in which a home takes one
 // puppy from each litter. With groups that overlap it's NP-hard, so it's solved by branch and
 // bound: match everyone, and if two who must part share a home, then either the first is banned
-// from it, or all who must part from the first are. The search stops early if it covers as many as
-// a matching that keeps the largest groups apart.
+// from it, or all who must part from the first are. The search stops early if it reaches a ceiling.
 part proofs/coverage
 
 import bitset { BitSet }
@@ -50,15 +49,14 @@ pub fn fullest(
   limits = problem.homes.map(home => home.limit_on(night))
   litter_of = find_litters(problem, start)
   root = first_branch(problem, start)
-  by_large_litters = root.filled(problem, limits, find_large_litters(problem, start))
-  ceiling = min(covered(by_large_litters.beds), loners.most_covered(problem, limits, start))
+  ceiling = root.ceiling(problem, limits)
   var best = copy start
   var branches: List<Branch> = [root]
   prove limits == limits_on(problem, night)
   for _ in 0..max_tries {
     invariant is_rearrangement(best, start) and obeys_rules_on(problem, night, best)
     invariant every branch in branches {
-      is_rearrangement(branch.beds, start) and are_within_limits(problem, limits, branch.beds)
+      is_rearrangement(branch.beds, start) and branch.fits(problem, limits)
     }
 
     // Any arrangement that beats the best so far is in a branch that's still to be tried.
@@ -75,31 +73,13 @@ pub fn fullest(
     branch = next.filled(problem, limits, litter_of)
     if covered(branch.beds) <= covered(best) { continue }
 
-    // A home is either for a loner or for puppies that can share. Deciding that for one puppy at a
-    // time would use up the tries.
-    if loners.home_in_dispute(problem, limits, branch.beds) is some(home) {
-      for_sharers = branch.with_bans(home, other => problem.lives_alone(other))
-      for_loner = branch
-        .with_bans(home, other => not problem.lives_alone(other))
-        .filled(problem, limits, litter_of)
-
-      // The last is tried first. That's the loner's if it needs so large a home, and no one loses a
-      // bed.
-      is_loner_first = covered(for_loner.beds) == covered(branch.beds)
-        and not loners.fit_in_smaller_homes(problem, limits, start, limits[home])
-      branches.append(
-        if is_loner_first { [for_sharers, for_loner] } else { [for_loner, for_sharers] }
-      )
-      continue
-    }
-
-    (absence, host) = first_clash(problem, branch.beds) else {
+    halves = branch.split(problem, limits, litter_of) else {
       best = branch.beds
       continue
     }
 
-    branches.push(branch.with_bans(host, other => other == absence))
-    branches.push(branch.with_bans(host, other => problem.must_part(absence, other)))
+    branches.push(halves.0)
+    branches.push(halves.1)
   }
 
   Arrangement { beds: best, is_best: branches.is_empty() or covered(best) >= ceiling }
@@ -108,20 +88,67 @@ pub fn fullest(
 // Bans every puppy from the homes where one that it must part from has a standing bed. So no clash
 // involves a standing bed, which branching couldn't take away.
 fn first_branch(problem: Problem, start: [Bed]) -> Branch {
-  proved require every bed in start { bed.absence < problem.absences.size }
-  claim result.beds == start
+  proved require have_no_clash(problem, start) and every bed in start {
+    bed.absence < problem.absences.size and if bed.host is some(host) { host < problem.homes.size }
+  }
+
+  claim result.beds == start and result.bans.size == problem.homes.size
   claim every other: List<Bed> {
     if is_rearrangement(other, start) and have_no_clash(problem, other) { result.allows(other) }
   }
 
   var branch = Branch { beds: start, bans: List.filled(problem.homes.size, Frozen.of(BitSet())) }
   for standing in start {
+    invariant branch.beds == start and branch.bans.size == problem.homes.size
+    invariant every other: List<Bed> {
+      if is_rearrangement(other, start) and have_no_clash(problem, other) { branch.allows(other) }
+    }
+
     if not standing.is_standing { continue }
     host = standing.host else continue
     branch = branch.with_bans(host, other => problem.must_part(standing.absence, other))
   }
 
   branch
+}
+
+// No arrangement in the branch covers more puppies than this.
+fn Branch.ceiling(self, problem: Problem, limits: [Limit]) -> Size {
+  proved require limits.size == problem.homes.size and are_within_limits(problem, limits, @beds)
+  claim every other: List<Bed> {
+    if @has(problem, limits, other) { covered_count(other) <= result }
+  }
+
+  matched = @filled(problem, limits, find_large_litters(problem, @beds))
+  min(covered(matched.beds), loners.most_covered(problem, limits, @beds))
+}
+
+// Returns two branches that each rule out one clash, or none if there's no clash. The second is the
+// one to try first.
+fn Branch.split(
+  self,
+  problem: Problem,
+  limits: [Limit],
+  litter_of: [LitterId],
+) -> (Branch, Branch)? {
+  proved require @fits(problem, limits) and are_litters(problem, @beds, litter_of)
+  claim if result is none { have_no_clash(problem, @beds) }
+  claim if result is some((a, b)) { @is_split_into(problem, limits, a, b) }
+
+  // A home is either for a loner or for puppies that can share. Deciding that for one puppy at a
+  // time would use up the tries.
+  if loners.home_in_dispute(problem, limits, @beds) is some(home) {
+    for_sharers = @with_bans(home, other => problem.lives_alone(other))
+    for_loner =
+      @with_bans(home, other => not problem.lives_alone(other)).filled(problem, limits, litter_of)
+    is_loner_first = covered(for_loner.beds) == covered(@beds)
+      and not loners.fit_in_smaller_homes(problem, limits, @beds, limits[home])
+    return if is_loner_first { (for_sharers, for_loner) } else { (for_loner, for_sharers) }
+  }
+
+  (absence, host) = try first_clash(problem, @beds)
+  without_it = @with_bans(host, other => other == absence)
+  (without_it, @with_bans(host, other => problem.must_part(absence, other)))
 }
 
 fn covered(beds: [Bed]) -> Size { beds.count(bed => bed.host is not none) }
@@ -151,7 +178,9 @@ fn first_clash(problem: Problem, beds: [Bed]) -> (AbsenceId, HostId)? {
   }
 
   claim if result is none { have_no_clash(problem, beds) }
-  claim if result is some((absence, _)) { absence < problem.absences.size }
+  claim if result is some((absence, host)) {
+    absence < problem.absences.size and host < problem.homes.size
+  }
 
   guests = guests_by_home(beds, problem.homes.size)
   for bed in beds {
@@ -168,9 +197,15 @@ fn Branch.is_banned(self, absence: AbsenceId, host: HostId) -> Bool {
   @bans.get(host) is some(banned) and banned.has(absence)
 }
 
-fn Branch.with_bans(take self, host: HostId, is_banned: fn(AbsenceId) -> Bool) -> Branch {
+// This is inline so that `is_banned` is proved not to panic for these beds.
+inline fn Branch.with_bans(take self, host: HostId, is_banned: fn(AbsenceId) -> Bool) -> Branch {
+  proved require host < @bans.size
   claim is_rearrangement(result.beds, old @beds)
-  claim every at, bed in result.beds { bed.host is none or bed.host == (old @beds)[at].host }
+  claim every at, bed in old @beds {
+    is_evicted = bed.host == host and not bed.is_standing and is_banned(bed.absence)
+    result.beds[at].host == if is_evicted { none } else { bed.host }
+  }
+
   claim result.bans.size == (old @bans).size
   claim every absence: AbsenceId, home: HostId {
     if result.is_banned(absence, home) {
@@ -195,10 +230,10 @@ fn Branch.filled(take self, problem: Problem, limits: [Limit], litter_of: [Litte
   proved require limits.size == problem.homes.size and are_within_limits(problem, limits, @beds)
   proved require are_litters(problem, @beds, litter_of)
   claim is_rearrangement(result.beds, old @beds) and are_within_limits(problem, limits, result.beds)
-  claim result.bans == old @bans and result.is_full(problem, limits)
+  claim identical(result.bans, old @bans) and result.is_full(problem, limits)
 
   while @cover_one_more(problem, limits, litter_of) {
-    invariant @bans == old @bans
+    invariant identical(@bans, old @bans)
     invariant is_rearrangement(@beds, old @beds) and are_within_limits(problem, limits, @beds)
   }
 
@@ -216,7 +251,7 @@ fn Branch.cover_one_more(
   proved require limits.size == problem.homes.size and are_within_limits(problem, limits, @beds)
   proved require are_litters(problem, @beds, litter_of)
   claim is_rearrangement(@beds, old @beds) and are_within_limits(problem, limits, @beds)
-  claim @bans == old @bans
+  claim identical(@bans, old @bans)
   claim result or @is_full(problem, limits)
 
   guests = guests_by_home(@beds, limits.size)
@@ -304,7 +339,7 @@ fn Branch.move_into(
 ) {
   proved require could_have(problem, @beds, last, spare)
   proved require are_suited(problem, @beds, pushed_by)
-  claim is_rearrangement(@beds, old @beds) and @bans == old @bans
+  claim is_rearrangement(@beds, old @beds) and identical(@bans, old @bans)
   claim every host: HostId {
     guest_count(@beds, host) <= guest_count(old @beds, host) + Int(host == spare)
   }

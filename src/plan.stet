@@ -13,7 +13,9 @@ pub data Stay { host: HostId?, span: Span }
 
 pub fn Plan.checked(problem: Problem, take routes: List<Route>) -> Plan? {
   claim (result is not none) == rules.obeys_rules(problem, old routes)
-  claim if result is some(plan) { plan.problem == problem and plan.routes == old routes }
+  claim if result is some(plan) {
+    identical(plan.problem, problem) and plan.routes == old routes
+  }
 
   if rules.is_valid(problem, routes) { Plan { problem, routes } } else { none }
 }

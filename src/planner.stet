@@ -17,7 +17,7 @@ pub type Outcome { pub readonly plan: Plan, pub readonly is_fullest: Bool }
 
 // Plans the same absences as `baseline`, which is the plan to beat.
 pub fn plan_whole_stays(baseline: Plan) -> Outcome {
-  claim result.plan.problem == baseline.problem
+  claim identical(result.plan.problem, baseline.problem)
 
   // The exception is for totals that overflow, which would take 2^63 nights.
   claim never panics except [Score.of_routes]
@@ -44,11 +44,11 @@ pub fn plan_whole_stays(baseline: Plan) -> Outcome {
 // Gives each absence in turn its best path through the beds that are left.
 fn first_draft(problem: Problem) -> Board {
   proved require obeys_rules(problem, problem.standing)
-  claim result.problem == problem and obeys_rules(problem, result.routes)
+  claim identical(result.problem, problem) and obeys_rules(problem, result.routes)
 
   var draft = Board(problem, problem.standing)
   for id, absence in problem.absences {
-    invariant draft.problem == problem and obeys_rules(problem, draft.routes)
+    invariant identical(draft.problem, problem) and obeys_rules(problem, draft.routes)
 
     route = draft.best_route(id, absence.allowed_hosts, _ => false)
     proof moves.placing_is_safe(problem, draft.routes, id, route)
@@ -59,7 +59,7 @@ fn first_draft(problem: Problem) -> Board {
 }
 
 fn draft_of(start: Plan) -> Board {
-  claim result.problem == start.problem and result.routes == start.routes
+  claim identical(result.problem, start.problem) and result.routes == start.routes
 
   Board(start.problem, start.routes)
 }
@@ -68,7 +68,7 @@ fn draft_of(start: Plan) -> Board {
 // total.
 fn finished(take draft: Board) -> Outcome {
   proved require obeys_rules(draft.problem, draft.routes)
-  claim result.plan.problem == old draft.problem
+  claim identical(result.plan.problem, old draft.problem)
 
   is_fullest = fill_gaps(edit draft)
   replan.improve(edit draft)
@@ -83,13 +83,14 @@ fn finished(take draft: Board) -> Outcome {
 // Returns whether every night is now known to be as full as it can be.
 fn fill_gaps(edit draft: Board) -> Bool {
   proved require obeys_rules(draft.problem, draft.routes)
-  claim draft.problem == old draft.problem and obeys_rules(draft.problem, draft.routes)
+  claim identical(draft.problem, old draft.problem) and obeys_rules(draft.problem, draft.routes)
   claim if result { covers_most_nights(draft.problem, draft.routes) }
 
   var is_fullest = true
   by_night = draft.problem.absences_by_night()
   for night, away in by_night {
-    invariant draft.problem == old draft.problem and obeys_rules(draft.problem, draft.routes)
+    invariant identical(draft.problem, old draft.problem)
+      and obeys_rules(draft.problem, draft.routes)
     invariant every done, _ in by_night {
       if is_fullest and not _rest.has(done) { covers_most_on(draft.problem, draft.routes, done) }
     }
@@ -108,7 +109,7 @@ fn fill_gaps(edit draft: Board) -> Bool {
 fn fill_night(edit draft: Board, night: Night, away: [AbsenceId]) -> Bool {
   proved require obeys_rules(draft.problem, draft.routes)
   proved require away == draft.problem.away_on(night, draft.routes.size)
-  claim draft.problem == old draft.problem and obeys_rules(draft.problem, draft.routes)
+  claim identical(draft.problem, old draft.problem) and obeys_rules(draft.problem, draft.routes)
   claim one_night.differ_only_on(draft.problem, draft.routes, old draft.routes, night)
   claim if result { covers_most_on(draft.problem, draft.routes, night) }
 
@@ -121,7 +122,7 @@ fn fill_night(edit draft: Board, night: Night, away: [AbsenceId]) -> Bool {
   proof one_night.each_night_obeys_rules(draft.problem, draft.routes, night, start)
   found = coverage.fullest(draft.problem, night, start)
   for at, bed in found.beds {
-    invariant draft.problem == old draft.problem
+    invariant identical(draft.problem, old draft.problem)
     invariant one_night.differ_only_on(draft.problem, draft.routes, old draft.routes, night)
     invariant every done in found.beds[..at] {
       host_on(draft.problem, draft.routes, done.absence, night) == done.host

@@ -177,7 +177,7 @@ pub fn uncovered_route(absence: Absence) -> Route { List.filled(absence.span.nig
 // Makes every bed in a valid plan a standing one.
 pub fn Problem.set_standing(edit self, take routes: List<Route>) {
   proved require obeys_rules(self, routes)
-  claim @standing == old routes and @homes == old @homes and @absences == old @absences
+  claim @standing == old routes and @homes == old @homes and identical(@absences, old @absences)
 
   @has_standing = routes.any(route => route.any(bed => bed is not none))
   @standing = routes

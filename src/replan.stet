@@ -22,7 +22,7 @@ type Lifted { id: AbsenceId, old_route: Route }
 
 // The board has a valid plan for the same problem as before, whose score is no worse.
 pub spec fn is_as_good(draft: Board, before: Board) -> Bool {
-  draft.problem == before.problem
+  identical(draft.problem, before.problem)
     and obeys_rules(draft.problem, draft.routes)
     and is_no_worse(draft.routes, before.routes)
 }
@@ -67,7 +67,8 @@ fn try_chain(edit draft: Board, first: AbsenceId, edit rng: Rng) {
   chain.push(Lifted { id: first, old_route: draft.lift(first) })
   proof moves.lifting_is_safe(draft.problem, draft.routes, old draft.routes)
   while placed < chain.size {
-    invariant draft.problem == old draft.problem and obeys_rules(draft.problem, draft.routes)
+    invariant identical(draft.problem, old draft.problem)
+      and obeys_rules(draft.problem, draft.routes)
     invariant 0 <= placed <= chain.size and can_undo(chain, draft.routes, old draft.routes)
     invariant are_waiting(chain, placed, draft)
 
@@ -99,7 +100,7 @@ fn try_chain(edit draft: Board, first: AbsenceId, edit rng: Rng) {
 
 fn undo(edit draft: Board, chain: [Lifted], start: ProofOnly<List<Route>>) {
   proved require can_undo(chain, draft.routes, start) and obeys_rules(draft.problem, start)
-  claim draft.problem == old draft.problem and draft.routes == start
+  claim identical(draft.problem, old draft.problem) and draft.routes == start
 
   for lifted in chain { draft.set_route(lifted.id, lifted.old_route) }
 }

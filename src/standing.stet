@@ -31,7 +31,7 @@ pub data Verdict {
 pub fn judge(school: Roster, edit problem: Problem, entries: [Entry]) -> List<Verdict> {
   proved require problem.describes(school) and not problem.has_standing
   proved require repeat_no_night(entries)
-  claim problem.homes == old problem.homes and problem.absences == old problem.absences
+  claim problem.homes == old problem.homes and identical(problem.absences, old problem.absences)
   claim result.size == entries.size and every at, verdict in result {
     verdict.entry == entries[at] and verdict.reasons.size == entries[at].span().night_count()
   }
@@ -48,7 +48,7 @@ pub fn judge(school: Roster, edit problem: Problem, entries: [Entry]) -> List<Ve
   var kept = Board(problem, problem.standing)
   var verdicts = List<Verdict>()
   for at, entry in entries {
-    invariant kept.problem == problem and obeys_rules(problem, kept.routes)
+    invariant identical(kept.problem, problem) and obeys_rules(problem, kept.routes)
     invariant verdicts.size == at and every done, verdict in verdicts {
       verdict.entry == entries[done]
         and verdict.reasons.size == entries[done].span().night_count()
@@ -86,7 +86,7 @@ pub fn judge(school: Roster, edit problem: Problem, entries: [Entry]) -> List<Ve
 fn keep_stay(edit kept: Board, entry: Entry, puppy: PuppyId?, host: HostId?) -> Verdict {
   proved require obeys_rules(kept.problem, kept.routes) and not kept.problem.has_standing
   proved require has_no_bed(kept.problem, kept.routes, puppy, entry.span())
-  claim kept.problem == old kept.problem and obeys_rules(kept.problem, kept.routes)
+  claim identical(kept.problem, old kept.problem) and obeys_rules(kept.problem, kept.routes)
   claim result.entry == entry and result.puppy == puppy and result.host == host
   claim result.reasons.size == entry.span().night_count()
   claim result.is_true_of(kept.problem, kept.routes)
@@ -131,7 +131,7 @@ fn keep_night(
 ) -> Reason? {
   proved require obeys_rules(kept.problem, kept.routes) and not kept.problem.has_standing
   proved require if absence is some(id) { kept.problem.is_away(id, night) }
-  claim kept.problem == old kept.problem and obeys_rules(kept.problem, kept.routes)
+  claim identical(kept.problem, old kept.problem) and obeys_rules(kept.problem, kept.routes)
   claim (result is none)
     == (absence is some(id)
       and agreed_host is some(host)

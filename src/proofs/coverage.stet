@@ -7,16 +7,43 @@ spec fn Branch.allows(self, beds: [Bed]) -> Bool {
   }
 }
 
+spec fn Branch.fits(self, problem: Problem, limits: [Limit]) -> Bool {
+  limits.size == problem.homes.size
+    and @bans.size == limits.size
+    and are_within_limits(problem, limits, @beds)
+}
+
+// The arrangement obeys the rules and the bans.
+spec fn Branch.has(self, problem: Problem, limits: [Limit], other: [Bed]) -> Bool {
+  is_rearrangement(other, @beds)
+    and are_within_limits(problem, limits, other)
+    and have_no_clash(problem, other)
+    and @allows(other)
+}
+
 // No arrangement that obeys the rules and the bans covers more puppies.
 spec fn Branch.is_full(self, problem: Problem, limits: [Limit]) -> Bool {
   every other: List<Bed> {
-    if is_rearrangement(other, @beds)
-        and are_within_limits(problem, limits, other)
-        and have_no_clash(problem, other)
-        and @allows(other) {
-      covered_count(other) <= covered_count(@beds)
-    }
+    if @has(problem, limits, other) { covered_count(other) <= covered_count(@beds) }
   }
+}
+
+// Both are branches for the same puppies, and between them they have all of this one's
+// arrangements.
+spec fn Branch.is_split_into(
+  self,
+  problem: Problem,
+  limits: [Limit],
+  a: Branch,
+  b: Branch,
+) -> Bool {
+  is_rearrangement(a.beds, @beds)
+    and a.fits(problem, limits)
+    and is_rearrangement(b.beds, @beds)
+    and b.fits(problem, limits)
+    and every other: List<Bed> {
+      if @has(problem, limits, other) { a.allows(other) or b.allows(other) }
+    }
 }
 
 // Each home's list has the positions of just its beds.
@@ -163,12 +190,7 @@ proof fn no_chain_means_full(
   claim branch.is_full(problem, limits)
 
   prove every other: List<Bed> {
-    if is_rearrangement(other, branch.beds)
-        and are_within_limits(problem, limits, other)
-        and have_no_clash(problem, other)
-        and branch.allows(other) {
-      covered_count(other) <= covered_count(branch.beds)
-    }
+    if branch.has(problem, limits, other) { covered_count(other) <= covered_count(branch.beds) }
   } by {
     full_homes_take_no_more(other, branch.beds, search.is_full, search.is_full.size)
 

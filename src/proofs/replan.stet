@@ -23,7 +23,7 @@ spec fn are_waiting(chain: [Lifted], placed: Int, draft: Board) -> Bool {
 
 // All that has changed is that more absences were lifted, and added to the chain.
 spec fn has_only_lifted(chain: [Lifted], draft: Board, old_chain: [Lifted], before: Board) -> Bool {
-  draft.problem == before.problem
+  identical(draft.problem, before.problem)
     and keeps_standing_nights(draft.problem, draft.routes)
     and old_chain.is_prefix_of(chain)
     and is_part_of(draft.problem, draft.routes, before.routes)

@@ -118,7 +118,9 @@ proof fn standing_changes_no_verdict(
   routes: [Route],
   verdicts: [Verdict],
 ) {
-  require after.homes == before.homes, after.absences == before.absences, after.standing == routes
+  require after.homes == before.homes,
+    identical(after.absences, before.absences),
+    after.standing == routes
   require obeys_rules(before, routes), were_all_agreed(before, routes, verdicts)
   require every verdict in verdicts { verdict.is_true_of(before, routes) }
   claim obeys_rules(after, routes) and were_all_agreed(after, routes, verdicts)
