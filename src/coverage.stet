@@ -163,8 +163,6 @@ fn guests_by_home(beds: [Bed], home_count: Size) -> List<List<Size>> {
 
   var guests = List.filled(home_count, List<Size>())
   for at, bed in beds {
-    invariant guests.size == home_count and are_guests_of(guests, beds[..at])
-
     if bed.host is some(host) { guests[host].push(at) }
   }
 
@@ -232,10 +230,7 @@ fn Branch.filled(take self, problem: Problem, limits: [Limit], litter_of: [Litte
   claim is_rearrangement(result.beds, old @beds) and are_within_limits(problem, limits, result.beds)
   claim identical(result.bans, old @bans) and result.is_full(problem, limits)
 
-  while @cover_one_more(problem, limits, litter_of) {
-    invariant identical(@bans, old @bans)
-    invariant is_rearrangement(@beds, old @beds) and are_within_limits(problem, limits, @beds)
-  }
+  while @cover_one_more(problem, limits, litter_of) {}
 
   self
 }

@@ -44,7 +44,6 @@ fn litters_begun_by(problem: Problem, beds: [Bed], firsts: [Size]) -> List<Litte
   var litter_of: List<LitterId> = List.filled_by(beds.size, at => at)
   var has_litter = List.filled(beds.size, false)
   for first in firsts {
-    invariant are_litters(problem, beds, litter_of) and has_litter.size == beds.size
     invariant every at, litter in litter_of {
       litter == at or (litter < beds.size and has_litter[litter])
     }
@@ -53,7 +52,6 @@ fn litters_begun_by(problem: Problem, beds: [Bed], firsts: [Size]) -> List<Litte
 
     var members: List<Size> = [first]
     for at in likely_littermates(problem, beds, first) {
-      invariant are_litters(problem, beds, litter_of) and has_litter.size == beds.size
       invariant has_litter[first] and every member in members { member < beds.size }
       invariant every other, litter in litter_of {
         if litter == first {

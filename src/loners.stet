@@ -53,14 +53,6 @@ pub fn most_covered(problem: Problem, limits: [Limit], beds: [Bed]) -> Size {
   sizes: List<Size> = limits.map(limit => min(limit, beds.size))
   var most = beds.size
   for weight in Set.of(sizes).keys() {
-    invariant every other: List<Bed> {
-      if is_rearrangement(other, beds)
-          and are_within_limits(problem, limits, other)
-          and have_no_clash(problem, other) {
-        covered_count(other) <= most
-      }
-    }
-
     if weight == 0 { continue }
 
     // Say that a loner weighs this much, and a sharer weighs 1. A home's guests then weigh no more

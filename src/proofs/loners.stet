@@ -40,9 +40,6 @@ proof fn weighing_gives_a_ceiling(beds: [Bed], is_loner: [Bool], sizes: [Size], 
     <= sizes.sum(size => room(size, weight)) + (weight - 1) * is_loner.count(is_one => not is_one)
 
   weigh_homes(beds, is_loner, sizes, weight, sizes.size)
-  prove guests_below(beds, sizes.size) == covered_count(beds)
-  prove is_loner.count(is_one => not is_one)
-    == range_list(0, beds.size).count(at => is_loner.get(at) == false)
   prove sharers_in(beds, is_loner, 0, sizes.size) <= is_loner.count(is_one => not is_one)
 }
 
@@ -59,8 +56,6 @@ proof fn weigh_homes(beds: [Bed], is_loner: [Bool], sizes: [Size], weight: Int, 
     prove guests_below(beds, count) == guests_below(beds, host) + guest_count(beds, host)
     prove sharers_in(beds, is_loner, 0, count)
       == sharers_in(beds, is_loner, 0, host) + sharers_in(beds, is_loner, host, count)
-  } else {
-    prove guests_below(beds, 0) == 0 and sharers_in(beds, is_loner, 0, 0) == 0
   }
 }
 
@@ -74,6 +69,8 @@ proof fn weigh_home(beds: [Bed], is_loner: [Bool], sizes: [Size], weight: Int, h
   })
 
   prove here.size == guest_count(beds, host)
+
+  // Either a loner is the only guest, or all of the guests are sharers.
   if here.first_where(at => is_loner.get(at) == true) is some(loner) {
     pigeonhole(here, at => at, [loner])
     prove guest_count(beds, host) == 1
