@@ -46,6 +46,8 @@ pub fn fullest(
   claim covered_count(result.beds) >= covered_count(start)
   claim if result.is_best { is_fullest_on(problem, night, result.beds) }
 
+  if covered(start) == start.size { return Arrangement { beds: start, is_best: true } }
+
   limits = problem.homes.map(home => home.limit_on(night))
   litter_of = find_litters(problem, start)
   root = first_branch(problem, start)

@@ -51,7 +51,7 @@ fn litters_begun_by(problem: Problem, beds: [Bed], firsts: [Size]) -> List<Litte
     if replace(edit has_litter[first], true) { continue }
 
     var members: List<Size> = [first]
-    for at in likely_littermates(problem, beds, first) {
+    for at in likely_littermates(problem, beds, first, has_litter) {
       invariant has_litter[first] and every member in members { member < beds.size }
       invariant every other, litter in litter_of {
         if litter == first {
@@ -61,7 +61,6 @@ fn litters_begun_by(problem: Problem, beds: [Bed], firsts: [Size]) -> List<Litte
         }
       }
 
-      if has_litter[at] { continue }
       if members.all(member => problem.must_part(beds[member].absence, beds[at].absence)) {
         members.push(at)
         litter_of[at] = first
@@ -73,16 +72,22 @@ fn litters_begun_by(problem: Problem, beds: [Bed], firsts: [Size]) -> List<Litte
   litter_of
 }
 
-// The puppies that must part from `first`. Any that must part from few of the others come last, or
-// they would shut out the real litter.
-fn likely_littermates(problem: Problem, beds: [Bed], first: Size) -> List<Size> {
+// The puppies with no litter yet that must part from `first`. Any that must part from few of the
+// others come last, or they would shut out the real litter.
+fn likely_littermates(
+  problem: Problem,
+  beds: [Bed],
+  first: Size,
+  has_litter: [Bool],
+) -> List<Size> {
+  proved require has_litter.size == beds.size
   proved require first < beds.size and every bed in beds { bed.absence < problem.absences.size }
   claim every at in result { at < beds.size }
 
   apart = beds.filter(bed => problem.must_part(beds[first].absence, bed.absence))
   var ranked = List<(Int, Size)>()
   for at, bed in beds {
-    if problem.must_part(beds[first].absence, bed.absence) {
+    if not has_litter[at] and problem.must_part(beds[first].absence, bed.absence) {
       ranked.push((-apart.count(other => problem.must_part(bed.absence, other.absence)), at))
     }
   }
