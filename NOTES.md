@@ -39,6 +39,7 @@ None.
 - A roster is refused if it has an unknown field, a puppy that's away before its birth, or the year 0.
 - If several pairs that must be kept apart each have one raiser, the error names the first in the roster, and
   only once the roster has no other mistake.
+- A repeated `--stays` is accepted, but a repeated `--agreed` isn't, even with the same file.
 - A host whose limit is 0 gets no guests.
 - A `raised_by` of null is the same as none. A blank one is a mistake, like any name that isn't a host's.
 - An agreed night that's lost to a host's own puppy, or because a puppy can't live with dogs, has the reason

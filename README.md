@@ -134,25 +134,31 @@ Both methods place the standing nights first (src/standing.stet finds them), and
 
 A year for 1,200 puppies takes a second or two with 600 hosts, and up to a minute with only 150.
 Raisers' holidays make beds scarcer, so it takes about five times as long if those 600 raise them all.
+A fortnight when 240 puppies are all away takes a few seconds, even with a group that cuts across the
+litters. For 1,200 with their males kept apart it takes about ten, whatever part of the plan was agreed.
 
 ## What's proved, checked and tested
 A valid plan obeys these rules (src/rules.stet):
 - Each night away has exactly one host or is flagged as uncovered.
 - No home has more guests than its limit.
-- No guest shares a home with a puppy that it must be kept apart from, even the host's own.
+- No guest shares a home with a puppy that it must be kept apart from, even the host's own. That
+  means one in the same `keep_apart` group, or any other if either can't live with dogs.
 - Each host is suitable, and free that night. So no puppy is sent to a host whose own puppy is away.
 - Every agreed night that still stands is spent with its agreed host.
 
-The proofs take the old module's word on who is suitable, and it doesn't count another puppy as `dogs`.
-They begin once the files have been read, and end before anything is printed.
+The proofs take the old module's word on who is suitable. They begin once the files have been read, and
+end before anything is printed.
 
 **Proved**
 - The whole-stay plan is always valid (src/planner.stet).
 - It never has more uncovered nights in total than the old method's, though one puppy may have more.
   It only has more handovers if it covers more nights.
 - When the search finds that no plan can cover more nights, no valid plan does (src/most_nights.stet).
-- The nights away, limits and `keep_apart` groups used in planning are exactly the roster's. A host is
+- The nights away, limits and pairs to keep apart used in planning are exactly the roster's. A host is
   free on just those nights in `free` when no puppy that they raise is away (src/problem.stet).
+- A roster is refused if one host raises two puppies that must be kept apart (src/roster.stet). So in a
+  valid plan, a puppy that can't live with dogs never spends a night with another, at home or away
+  (src/rules.stet). The error's words, and that other raisers are accepted, are only tested.
 - An agreed night stands unless keeping it would break a rule, given the others that stand. Then it gets
   one reason. No night stands that wasn't agreed (src/standing.stet). Matching names, and which reason
   is given, are only tested.
@@ -169,7 +175,8 @@ They begin once the files have been read, and end before anything is printed.
 - The suitability check answers for every absence, and names only hosts in the roster.
 
 **Only tested**
-- The Python, including who is suitable, and reading both files and refusing their other mistakes.
+- The Python, including who is suitable, and reading the command line and both files, and refusing their
+  other mistakes.
 - Turning stays, totals and the last line into text. A script checks the rules, with each puppy's age,
   on what's printed for three large schools. In one, hosts raise a third of the puppies.
 - The two tables about agreed stays, and what `--stays` prints. The tables are compared night by night
@@ -177,9 +184,10 @@ They begin once the files have been read, and end before anything is printed.
   drop out, and checks that no other agreed night moves.
 - That the search does find the fullest cover, since one that always gave up would meet the proof. What
   the command prints is compared with an exhaustive search of small rosters, which have litters and
-  young puppies, with and without agreed stays and `raised_by`. With neither, it's also compared with a
-  maximum flow for up to six litters of ten. If `keep_apart` groups overlap, the search can give up, even
-  on 15 puppies, and the report says so. On a few hundred puppies, giving up can take minutes.
+  young puppies, with and without agreed stays, `raised_by` and `dogs`. With none of those, it's also
+  compared with a maximum flow for up to six litters of ten. If `keep_apart` groups overlap, or some
+  puppies can't live with dogs, the search can give up, even on 15 puppies, and the report says so.
+- Speed. Scripts time fortnights for 240 puppies with overlapping groups, and replanning for up to 1,200.
 - That handovers are few. They aren't always the fewest possible, but over 100 small schools their total
   is within 1% of that, with or without agreed stays. A large school with no beds to spare can get
   several where none are needed.
