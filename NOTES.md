@@ -4,30 +4,22 @@
 None.
 
 ## Rules that must always hold
+Rules 1 to 5 hold in both plans, whatever was agreed.
+
 1. Each night that a puppy is away, it has exactly one host or is flagged as uncovered.
-2. No home has more guests on a night than its limit. A host's own puppy isn't a guest.
+2. No home has more guests on a night than its limit, which may be 0. A host's own puppy isn't a guest.
 3. Puppies that must be kept apart never spend a night in the same home, even if one of them lives there.
-   That holds in both plans, whatever was agreed. Two must be kept apart if they're in one `keep_apart`
-   group, or if either can't live with `dogs`.
-4. A puppy only stays with a household that passed the old suitability check, and is free that night.
-5. Fewer handovers are never bought with more uncovered nights. The whole-stay plan never has more
-   uncovered nights than the old method's, and only has more handovers if it covers more nights.
-6. The report only says that no plan can cover more nights if no plan that obeys rules 1 to 4 and 9, and
-   keeps the standing nights, does.
-7. In both plans, every standing night is spent with its agreed host, even where that costs cover or
-   handovers. Rules 1 to 5 hold whatever was agreed.
+   So no roster is accepted in which two of them have one raiser, whatever their dates. Two must be kept
+   apart if they're in one `keep_apart` group, or if either can't live with `dogs`.
+4. A puppy only stays with a household that passed the old suitability check, and is free that night. A
+   host is free on just those of their `free` nights when no puppy that they raise is away.
+5. Every standing night is spent with its agreed host, even where that costs cover or handovers.
+6. Fewer handovers are never bought with more uncovered nights. The whole-stay plan never has more
+   uncovered nights in total than the old method's, and only has more handovers if it covers more nights.
+7. The report only says that no plan can cover more nights if no plan that obeys rules 1 to 5 does.
 8. The report lists every agreed night that doesn't stand exactly once, with the first reason that applies.
-9. In both plans, and whatever was agreed, no puppy is sent to a host on a night when a puppy that they
-   raise is away. The host isn't free then, and `raised_by` changes no other free night.
-10. A roster without `raised_by`, whose puppies can all live with dogs, gets the same plans as before there
-    was such a field, as fast.
-11. Speed isn't bought with worse plans. A quicker search gets no less cover and, for the same cover, no
-    more handovers. Where the report said that no plan can cover more nights, it still does.
-12. No roster is accepted in which two puppies that must be kept apart have one raiser, whatever their dates.
 
 ## Other rules
-- Uncovered nights are compared in total. When beds run short, the puppy that goes without may not be
-  the one that the old method left out.
 - The raiser's own drop-off and pick-up aren't handovers.
 - Ten years is 3,653 nights, for an `away` entry or an agreed one. A host's `free` dates have no limit.
 - A puppy's `away` entries that overlap, or have no night at home between them, are one absence.
@@ -39,13 +31,11 @@ None.
 - A roster is refused if it has an unknown field, a puppy that's away before its birth, or the year 0.
 - If several pairs that must be kept apart each have one raiser, the error names the first in the roster, and
   only once the roster has no other mistake.
-- A repeated `--stays` is accepted, but a repeated `--agreed` isn't, even with the same file.
-- A host whose limit is 0 gets no guests.
-- A `raised_by` of null is the same as none. A blank one is a mistake, like any name that isn't a host's.
+- A repeated `--stays` is accepted. A repeated `--agreed` is refused even if it names the same file.
+- A `raised_by` of null is the same as none, but a blank one is a mistake.
 - An agreed night that's lost to a host's own puppy, or because a puppy can't live with dogs, has the reason
   `kept apart`, unless an earlier reason applies. Suitability goes only by `lives_with`.
-- The same roster and agreed stays always get the same plan, but a small change to either may move any
-  night that isn't standing.
+- The same roster and agreed stays always get the same plan.
 - Two agreed entries are for one puppy if its names read the same, even if it isn't in the roster. If
   they share a night, the error spells the name as the later one does.
 - An agreed entry in the year 0, or with the host UNCOVERED, isn't a mistake. Its nights just don't stand.
