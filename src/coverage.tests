@@ -1,9 +1,8 @@
 import ./exhaustive
+import ./random_schools { random_school, school_with_loners, school_with_males, varied_school }
 import ./roster { Roster }
 import ./rules
-import ./sketches {
-  first_night, random_school, school_with_loners, school_with_males, sketch, varied_school,
-}
+import ./sketches { first_night, sketch }
 
 // For a problem that has only one night.
 fn arranged(to_solve: Problem, max_tries: Size = 5000) -> Arrangement {

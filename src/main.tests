@@ -4,9 +4,8 @@ import system { FakeDisk, FakeEnv, FakeLog, FakeStdout }
 import time { Date }
 import ./exhaustive
 import ./max_flow
-import ./sketches {
-  agreement, random_agreements, school_of_litters, sketch, varied_school, with_raisers,
-}
+import ./random_schools { random_agreements, school_of_litters, varied_school, with_raisers }
+import ./sketches { agreement, sketch }
 
 with Env = FakeEnv.new(),
   Fs, Disk = FakeDisk.new(),

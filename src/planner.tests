@@ -1,9 +1,10 @@
 import ./exhaustive
 import ./old_module { OldModule }
+import ./random_schools { random_agreements, random_school, school_of_litters }
 import ./roster { Roster }
 import ./rules { Route }
 import ./score { Score }
-import ./sketches { random_agreements, random_school, school_of_litters, sketch }
+import ./sketches { sketch }
 import ./standing { judge }
 
 fn night_by_night(school: Roster, kept: [Route] = []) -> List<Route> {

@@ -1,5 +1,5 @@
 import ./exhaustive
-import ./sketches { varied_school, with_any_raisers }
+import ./random_schools { varied_school, with_any_raisers }
 
 const valid = `
   {
