@@ -5,7 +5,7 @@ import time { Date }
 import ./exhaustive
 import ./max_flow
 import ./random_schools { random_agreements, school_of_litters, varied_school, with_raisers }
-import ./sketches { agreement, sketch }
+import ./sketches { agreement, all_july, named, sketch }
 
 with Env = FakeEnv.new(),
   Fs, Disk = FakeDisk.new(),
@@ -150,16 +150,21 @@ fn replan(school: Roster, entries: [Entry], options: [Text] = []) -> u8 {
 test "agreed and new nights are saved as whole stays, spelled as in the roster" {
   school = sketch(["xxxxxxxx", "..xxxxx"], ["11111111", "1111111111"])
   entries = [
-    Entry { ..agreement(0, 1, "....xx"), puppy: "Puppy 0", host: "HOST 1" },
-    agreement(0, 1, "..xx"),
-    agreement(1, 7, "..xxxxx"),
+    agreement("Puppy 0", "HOST 1", "....xx"),
+    agreement("puppy 0", "host 1", "..xx"),
+    agreement("puppy 1", "host 7", "..xxxxx"),
   ]
   expect replan(school, entries, ["--stays"]) == 0
-  expect agreed.parse(Stdout.out) == [agreement(0, 1, "xxxxxxxx"), agreement(1, 0, "..xxxxx")]
+  expect agreed.parse(Stdout.out)
+    == [agreement("puppy 0", "host 1", "xxxxxxxx"), agreement("puppy 1", "host 0", "..xxxxx")]
 }
 
 test "a mistake in the agreed stays is named, and nothing is planned" {
-  entries = [agreement(1, 0, "..xxx"), agreement(0, 1, "xxxxxxxx"), agreement(1, 0, "....xxx")]
+  entries = [
+    agreement("puppy 1", "host 0", "..xxx"),
+    agreement("puppy 0", "host 1", "xxxxxxxx"),
+    agreement("puppy 1", "host 0", "....xxx"),
+  ]
   expect replan(sketch(["xxxxxxxx", "..xxxxx"], ["11111111", "1111111111"]), entries) == 1
   expect Log.lines
     == ["holiday-cover: in the agreed stays: puppy 1 has two entries for the night of 2027-07-05"]
@@ -178,8 +183,8 @@ fn any_agreed_option() -> List<Text> {
 }
 
 test "a second --agreed is refused, however it's given" {
-  io.save("one.json", json.encode([agreement(0, 1, "..xxxx")]))
-  io.save("two.json", json.encode([agreement(1, 1, ".......xxxxxxxxx")]))
+  io.save("one.json", json.encode([agreement("puppy 0", "host 1", "..xxxx")]))
+  io.save("two.json", json.encode([agreement("puppy 1", "host 1", ".......xxxxxxxxx")]))
   school = sketch(["..xxxx", ".......xxxxxxxxx"], [all_july(1), all_july(1)])
   expect run_on(json.encode(school), any_agreed_option() + any_agreed_option()) == 2
   expect Log.lines == ["holiday-cover: --agreed was given twice (see --help)"] and Stdout.out == ""
@@ -191,22 +196,14 @@ test "a second --stays is harmless" {
 
 test "a plan from Python that moves a standing night is never printed" {
   OldModule.place_night_by_night.answer_next([[0]])
-  expect replan(sketch(["x"], ["1", "1"]), [agreement(0, 1, "x")]) == 3 and Stdout.out == ""
+  expect replan(sketch(["x"], ["1", "1"]), [agreement("puppy 0", "host 1", "x")]) == 3
+    and Stdout.out == ""
 }
-
-// Gives a sketch's puppies and hosts the names in `puppies` and `hosts`.
-fn named(take school: Roster, puppies: Str, hosts: Str) -> Roster {
-  for id, name in puppies.words().list() { school.puppies[id].name = name }
-  for id, name in hosts.words().list() { school.hosts[id].name = name }
-  school
-}
-
-fn told(puppy: Str, host: Str, row: Str) -> Entry { Entry { ..agreement(0, 0, row), puppy, host } }
 
 test "when a host drops out, the report says whom to ring" {
   school =
     named(sketch(["xxxxxxxx", "..xxxxx"], ["11111111", "1111111111"]), "Alfie Bess", "Baker Patel")
-  entries = [told("Alfie", "Patel", "..xxxx"), told("Bess", "Okafor", "..xxxxx")]
+  entries = [agreement("Alfie", "Patel", "..xxxx"), agreement("Bess", "Okafor", "..xxxxx")]
   expect replan(school, entries) == 0
   expect Stdout.out == """
     NIGHT BY NIGHT (the old method)
@@ -241,7 +238,7 @@ test "the last line admits that agreed stays may have cost cover" {
   var school = named(sketch(["xxxx", "..xxxx"], ["111111", "111111"]), "Cleo Alfie", "Chen Patel")
   school.puppies[0].cannot_live_with = [:cats]
   school.hosts[1].lives_with = [:cats]
-  entries = [told("Alfie", "Chen", "..xxxx")]
+  entries = [agreement("Alfie", "Chen", "..xxxx")]
   expect replan(school, entries) == 0
   expect Stdout.out == """
     NIGHT BY NIGHT (the old method)
@@ -280,10 +277,10 @@ test "agreed stays that clash are judged in the file's order" {
   )
   school.keep_apart = [["Alfie", "Bess"]]
   entries = [
-    told("Bess", "Okafor", "xxxxxx"),
-    told("Cleo", "Okafor", "..xx"),
-    told("Alfie", "Okafor", "xxxxxx"),
-    told("Digby", "Okafor", "xx"),
+    agreement("Bess", "Okafor", "xxxxxx"),
+    agreement("Cleo", "Okafor", "..xx"),
+    agreement("Alfie", "Okafor", "xxxxxx"),
+    agreement("Digby", "Okafor", "xx"),
   ]
   expect replan(school, entries) == 0
   expect Stdout.out == """
@@ -329,9 +326,9 @@ test "if no night stands, each has its reason and the last line is as usual" {
   school.puppies[0].born = Date { year: 2027, month: 1, day: 1 }
   school.hosts[0].hours_alone = 4
   entries = [
-    told("Digby", "Patel", "......xxxx"),
-    told("Ember", "Okafor", "xx"),
-    told("cleo", "baker", "..xxxxx"),
+    agreement("Digby", "Patel", "......xxxx"),
+    agreement("Ember", "Okafor", "xx"),
+    agreement("cleo", "baker", "..xxxxx"),
   ]
   expect replan(school, entries) == 0
   expect Stdout.out == """
@@ -373,7 +370,7 @@ test "if no night stands, each has its reason and the last line is as usual" {
 test "a gap between two agreed stays adds no handover" {
   school =
     named(sketch(["xxxxxxxxxx"], ["1111111111", "1111", "....111111"]), "Alfie", "Baker Chen Patel")
-  entries = [told("Alfie", "Patel", "........xx"), told("Alfie", "Chen", "xxxxxxxx")]
+  entries = [agreement("Alfie", "Patel", "........xx"), agreement("Alfie", "Chen", "xxxxxxxx")]
   expect replan(school, entries) == 0
   expect Stdout.out == """
     NIGHT BY NIGHT (the old method)
@@ -475,8 +472,6 @@ test "replanning from saved stays changes nothing if the roster is the same" (se
   expect replan(school, agreed.parse(saved)) == 0
   expect Stdout.out.contains("\n\nAGREED BUT NOT KEPT\nNone\n\nSTILL TO AGREE\nNone\n\nTOTALS")
 }
-
-fn all_july(limit: Int) -> Text { "{limit}".repeat(31) }
 
 test "a puppy whose raiser isn't a host is named, and nothing is planned" {
   var school = named(sketch(["..xxxxxxxx", "....xxxx"], [all_july(1)]), "Alfie Bess", "Patel")
@@ -591,7 +586,7 @@ test "an agreed night that's lost to the host's holiday is reported as not free"
     "Patel Chen",
   )
   school.puppies[1].raised_by = "Patel"
-  expect replan(school, [told("Alfie", "Patel", "..xxxxxxxx")]) == 0
+  expect replan(school, [agreement("Alfie", "Patel", "..xxxxxxxx")]) == 0
   expect Stdout.out == """
     NIGHT BY NIGHT (the old method)
     Puppy  First night  Last night  Nights  Host   Handover
@@ -750,10 +745,10 @@ test "an agreed night that's lost because a puppy can't live with dogs is report
   for id in [1, 3] { school.puppies[id].cannot_live_with = [:dogs] }
   school.puppies[4].raised_by = "Baker"
   entries = [
-    told("Alfie", "Chen", "..xxxx"),
-    told("Bess", "Chen", "....xxxx"),
-    told("Cleo", "Chen", ".......xxx"),
-    told("Digby", "Baker", "...........xx"),
+    agreement("Alfie", "Chen", "..xxxx"),
+    agreement("Bess", "Chen", "....xxxx"),
+    agreement("Cleo", "Chen", ".......xxx"),
+    agreement("Digby", "Baker", "...........xx"),
   ]
   expect replan(school, entries) == 0
   expect Stdout.out == """

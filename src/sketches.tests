@@ -1,4 +1,5 @@
-// Builds rosters for tests from small pictures, which have a character for each night.
+// Builds rosters and agreed stays for tests from small pictures, which have a character for each
+// night from 1 July.
 import time { Date }
 import ./agreed { Entry }
 import ./nights { Dates }
@@ -16,12 +17,23 @@ pub fn sketch(puppies: [Str], hosts: [Str], keep_apart: [(Int, Int)] = []) -> Ro
   }
 }
 
-// The row has an x for each night of the stay.
-pub fn agreement(puppy_id: Int, host_id: Int, row: Str) -> Entry {
+// Renames a sketch's puppies and hosts, which begin as "puppy 0", "host 0" and so on. The new names
+// are separated by spaces.
+pub fn named(take school: Roster, puppies: Str, hosts: Str) -> Roster {
+  for id, name in puppies.words().list() { school.puppies[id].name = name }
+  for id, name in hosts.words().list() { school.hosts[id].name = name }
+  school
+}
+
+// The row for a host who is free all month.
+pub fn all_july(limit: Int) -> Text { "{limit}".repeat(31) }
+
+// An entry in the agreed stays. The row has an x for each of its nights.
+pub fn agreement(puppy_name: Str, host_name: Str, row: Str) -> Entry {
   dates = marked(row)
   Entry {
-    puppy: "puppy {puppy_id}",
-    host: "host {host_id}",
+    puppy: puppy_name,
+    host: host_name,
     first_night: dates[0].first_night,
     last_night: dates[dates.size - 1].last_night,
   }
