@@ -7,21 +7,52 @@ import ./max_flow
 import ./random_schools { random_agreements, school_of_litters, varied_school, with_raisers }
 import ./sketches { agreement, all_july, named, sketch }
 
-with Env = FakeEnv.new(),
-  Fs, Disk = FakeDisk.new(),
-  Log = FakeLog.new(),
-  Stdout, Console = FakeStdout.new()
+// What one run of the command did.
+pub data Run { exit_code: u8, output: Text = "", errors: List<Text> = [] }
 
-fn run_on(contents: Str, options: [Text] = []) -> u8 {
-  io.save("roster.json", contents)
-  Env.arguments = ["roster.json"]
-  Env.arguments.extend(options)
-  main()
+// Runs main on a disk that has only `files`, each of which is a name and its contents.
+pub fn run_command(arguments: [Text], files: [(Text, Text)] = []) -> Run {
+  with Env = FakeEnv.new(),
+      Fs, Disk = FakeDisk.new(),
+      Log = FakeLog.new(),
+      Stdout, Console = FakeStdout.new() {
+    for (name, contents) in files { io.save("./{name}", contents) }
+    Env.arguments = arguments
+    exit_code = main()
+    Run { exit_code, output: Stdout.out.utf8_lossy(), errors: Log.lines }
+  }
 }
 
+pub fn plan_from_text(contents: Str, options: [Text] = []) -> Run {
+  run_command(["roster.json"] + options, [("roster.json", contents)])
+}
+
+pub fn plan_afresh(school: Roster, options: [Text] = []) -> Run {
+  plan_from_text(json.encode(school), options)
+}
+
+pub fn replan(school: Roster, entries: [Entry], options: [Text] = []) -> Run {
+  run_command(["roster.json"] + options + ["--agreed", "agreed.json"], [
+    ("roster.json", json.encode(school)),
+    ("agreed.json", json.encode(entries)),
+  ])
+}
+
+// The output of a run that has to have succeeded.
+pub fn Run.printed(self) -> Text {
+  expect @exit_code == 0
+  @output
+}
+
+// A run that plans nothing, and says why.
+pub fn refusal(exit_code: u8, message: Str) -> Run {
+  Run { exit_code, errors: ["holiday-cover: {message}"] }
+}
+
+const old_plan_broke_a_rule = "the old module's plan breaks a rule, so nothing was planned"
+
 test "stays, handovers and uncovered nights are printed for both methods" {
-  expect run_on(json.encode(sketch(["xxxx"], ["1...", "111."]))) == 0
-  expect Stdout.out == """
+  expect plan_afresh(sketch(["xxxx"], ["1...", "111."])).printed() == """
     NIGHT BY NIGHT (the old method)
     Puppy    First night  Last night  Nights  Host       Handover
     puppy 0  2027-07-01   2027-07-01       1  host 0
@@ -43,10 +74,10 @@ test "stays, handovers and uncovered nights are printed for both methods" {
 }
 
 test "a roster may have no puppies or no hosts" {
-  expect run_on(json.encode(sketch([], []))) == 0
-  expect Stdout.out.ends_with("Whole stays               0      0          0                 0\n")
-  expect run_on(json.encode(sketch(["xx"], []))) == 0
-  expect Stdout.out.ends_with("""
+  expect plan_afresh(sketch([], []))
+    .printed()
+    .ends_with("Whole stays               0      0          0                 0\n")
+  expect plan_afresh(sketch(["xx"], [])).printed().ends_with("""
     Whole stays               2      0          0                 2
 
     No plan can cover more nights with these hosts.
@@ -62,21 +93,22 @@ test "dates at both ends of the calendar are planned" {
     "hosts": [{"name": "Baker", "limit": 9223372036854775807, "hours_alone": 0, "free": [
       {"first_night": "0001-01-01", "last_night": "9999-12-31"}]}]}
     `
-  expect run_on(contents) == 0
-  expect Stdout.out.ends_with("Whole stays               3      2          0                 0\n")
+  expect plan_from_text(contents)
+    .printed()
+    .ends_with("Whole stays               3      2          0                 0\n")
 
   // Python has no year 0.
-  expect run_on(contents.replace(`"born": "0001`, `"born": "0000`)) == 1
-  expect run_on(contents.replace(`0001-01-01", "last_night": "9`, `0000-01-01", "last_night": "9`))
-    == 1
+  expect plan_from_text(contents.replace(`"born": "0001`, `"born": "0000`)).exit_code == 1
+  expect plan_from_text(
+    contents.replace(`0001-01-01", "last_night": "9`, `0000-01-01", "last_night": "9`)
+  ).exit_code == 1
 }
 
 fn expect_fullest_cover(school: Roster, fewest: Int) {
-  expect run_on(json.encode(school)) == 0
-
-  totals = Stdout.out.lines().first_where(line => line.starts_with("Whole stays")) else ""
+  printed = plan_afresh(school).printed()
+  totals = printed.lines().first_where(line => line.starts_with("Whole stays")) else ""
   expect totals.ends_with(" {fewest}")
-  expect Stdout.out.ends_with("No plan can cover more nights with these hosts.\n") == (fewest > 0)
+  expect printed.ends_with("No plan can cover more nights with these hosts.\n") == (fewest > 0)
 }
 
 test "no plan for the roster covers more nights when the report says so" (seed: u64) {
@@ -93,33 +125,34 @@ test "a large litter that must be kept apart is planned" {
   var school = sketch(List.filled(12, "x"[..]), List.filled(11, "2"[..]))
   school.keep_apart = [school.puppies.map(puppy => puppy.name)]
   expect_fullest_cover(school, 1)
-  expect Stdout.out.contains("Whole stays              12     11          0                 1\n")
+  expect plan_afresh(school)
+    .printed()
+    .contains("Whole stays              12     11          0                 1\n")
 }
 
 test "groups that overlap in a ring are planned, and any doubt is admitted" {
   var school = sketch(List.filled(15, "x"[..]), List.filled(7, "3"[..]))
   school.keep_apart =
     List.filled_by(5, group => List.filled_by(6, at => "puppy {(3 * group + at) % 15}"))
-  expect run_on(json.encode(school)) == 0
-  expect Stdout.out.contains(
-    "Whole stays              15     14          0                 1\n\nAnother plan might"
-  )
+  expect plan_afresh(school)
+    .printed()
+    .contains(
+      "Whole stays              15     14          0                 1\n\nAnother plan might"
+    )
 }
 
 test "a mistake in the roster is named, and nothing is planned" {
-  expect run_on(json.encode(sketch(["x"], ["1"], keep_apart: [(0, 7)]))) == 1
-  expect Log.lines == ["holiday-cover: keep_apart: there's no puppy named puppy 7"]
-  expect Stdout.out == ""
+  expect plan_afresh(sketch(["x"], ["1"], keep_apart: [(0, 7)]))
+    == refusal(1, "keep_apart: there's no puppy named puppy 7")
 }
 
 test "a missing file is reported" {
-  Env.arguments = ["lost.json"]
-  expect main() == 2 and Log.lines == [`holiday-cover: "lost.json": no such file or folder`]
+  expect run_command(["lost.json"]) == refusal(2, `"lost.json": no such file or folder`)
 }
 
 test "a plan from Python that overfills a home is never printed" {
   OldModule.place_night_by_night.answer_next([[0], [0]])
-  expect run_on(json.encode(sketch(["x", "x"], ["1"]))) == 3 and Stdout.out == ""
+  expect plan_afresh(sketch(["x", "x"], ["1"])) == refusal(3, old_plan_broke_a_rule)
 }
 
 test "stays are saved in the report's order, without uncovered stretches" {
@@ -127,8 +160,7 @@ test "stays are saved in the report's order, without uncovered stretches" {
   school.puppies[0].cannot_live_with = [:cats]
   school.hosts[1].name = `Jo "JJ" Chen`
   school.hosts[2].lives_with = [:cats]
-  expect run_on(json.encode(school), ["--stays"]) == 0
-  expect Stdout.out.lines() == [
+  expect plan_afresh(school, ["--stays"]).printed().lines() == [
     "[",
     `{"puppy":"puppy 1","host":"host 0","first_night":"2027-07-01","last_night":"2027-07-03"},`,
     `{"puppy":"puppy 0","host":"host 0","first_night":"2027-07-04","last_night":"2027-07-05"},`,
@@ -139,12 +171,7 @@ test "stays are saved in the report's order, without uncovered stretches" {
 }
 
 test "with no stays to save, each bracket still has its own line" {
-  expect run_on(json.encode(sketch(["xx"], [])), ["--stays"]) == 0 and Stdout.out == "[\n]\n"
-}
-
-fn replan(school: Roster, entries: [Entry], options: [Text] = []) -> u8 {
-  io.save("told.json", json.encode(entries))
-  run_on(json.encode(school), options + ["--agreed", "told.json"])
+  expect plan_afresh(sketch(["xx"], []), ["--stays"]).printed() == "[\n]\n"
 }
 
 test "agreed and new nights are saved as whole stays, spelled as in the roster" {
@@ -154,8 +181,7 @@ test "agreed and new nights are saved as whole stays, spelled as in the roster" 
     agreement("puppy 0", "host 1", "..xx"),
     agreement("puppy 1", "host 7", "..xxxxx"),
   ]
-  expect replan(school, entries, ["--stays"]) == 0
-  expect agreed.parse(Stdout.out)
+  expect agreed.parse(replan(school, entries, ["--stays"]).printed())
     == [agreement("puppy 0", "host 1", "xxxxxxxx"), agreement("puppy 1", "host 0", "..xxxxx")]
 }
 
@@ -165,15 +191,13 @@ test "a mistake in the agreed stays is named, and nothing is planned" {
     agreement("puppy 0", "host 1", "xxxxxxxx"),
     agreement("puppy 1", "host 0", "....xxx"),
   ]
-  expect replan(sketch(["xxxxxxxx", "..xxxxx"], ["11111111", "1111111111"]), entries) == 1
-  expect Log.lines
-    == ["holiday-cover: in the agreed stays: puppy 1 has two entries for the night of 2027-07-05"]
-  expect Stdout.out == ""
+  expect replan(sketch(["xxxxxxxx", "..xxxxx"], ["11111111", "1111111111"]), entries)
+    == refusal(1, "in the agreed stays: puppy 1 has two entries for the night of 2027-07-05")
 }
 
 test "a missing file of agreed stays is reported" {
-  expect run_on(json.encode(sketch([], [])), ["--agreed", "lost.json"]) == 2
-  expect Log.lines == [`holiday-cover: "lost.json": no such file or folder`] and Stdout.out == ""
+  expect plan_afresh(sketch([], []), ["--agreed", "lost.json"])
+    == refusal(2, `"lost.json": no such file or folder`)
 }
 
 // Both ways to give the option, each with either file.
@@ -183,29 +207,31 @@ fn any_agreed_option() -> List<Text> {
 }
 
 test "a second --agreed is refused, however it's given" {
-  io.save("one.json", json.encode([agreement("puppy 0", "host 1", "..xxxx")]))
-  io.save("two.json", json.encode([agreement("puppy 1", "host 1", ".......xxxxxxxxx")]))
   school = sketch(["..xxxx", ".......xxxxxxxxx"], [all_july(1), all_july(1)])
-  expect run_on(json.encode(school), any_agreed_option() + any_agreed_option()) == 2
-  expect Log.lines == ["holiday-cover: --agreed was given twice (see --help)"] and Stdout.out == ""
+  files: List<(Text, Text)> = [
+    ("roster.json", json.encode(school)),
+    ("one.json", json.encode([agreement("puppy 0", "host 1", "..xxxx")])),
+    ("two.json", json.encode([agreement("puppy 1", "host 1", ".......xxxxxxxxx")])),
+  ]
+  expect run_command(["roster.json"] + any_agreed_option() + any_agreed_option(), files)
+    == refusal(2, "--agreed was given twice (see --help)")
 }
 
 test "a second --stays is harmless" {
-  expect run_on(json.encode(sketch([], [])), ["--stays", "--stays"]) == 0
+  expect plan_afresh(sketch([], []), ["--stays", "--stays"]).exit_code == 0
 }
 
 test "a plan from Python that moves a standing night is never printed" {
   OldModule.place_night_by_night.answer_next([[0]])
-  expect replan(sketch(["x"], ["1", "1"]), [agreement("puppy 0", "host 1", "x")]) == 3
-    and Stdout.out == ""
+  expect replan(sketch(["x"], ["1", "1"]), [agreement("puppy 0", "host 1", "x")])
+    == refusal(3, old_plan_broke_a_rule)
 }
 
 test "when a host drops out, the report says whom to ring" {
   school =
     named(sketch(["xxxxxxxx", "..xxxxx"], ["11111111", "1111111111"]), "Alfie Bess", "Baker Patel")
   entries = [agreement("Alfie", "Patel", "..xxxx"), agreement("Bess", "Okafor", "..xxxxx")]
-  expect replan(school, entries) == 0
-  expect Stdout.out == """
+  expect replan(school, entries).printed() == """
     NIGHT BY NIGHT (the old method)
     Puppy  First night  Last night  Nights  Host   Handover
     Alfie  2027-07-01   2027-07-02       2  Baker
@@ -239,8 +265,7 @@ test "the last line admits that agreed stays may have cost cover" {
   school.puppies[0].cannot_live_with = [:cats]
   school.hosts[1].lives_with = [:cats]
   entries = [agreement("Alfie", "Chen", "..xxxx")]
-  expect replan(school, entries) == 0
-  expect Stdout.out == """
+  expect replan(school, entries).printed() == """
     NIGHT BY NIGHT (the old method)
     Puppy  First night  Last night  Nights  Host       Handover
     Cleo   2027-07-01   2027-07-02       2  Chen
@@ -282,8 +307,7 @@ test "agreed stays that clash are judged in the file's order" {
     agreement("Alfie", "Okafor", "xxxxxx"),
     agreement("Digby", "Okafor", "xx"),
   ]
-  expect replan(school, entries) == 0
-  expect Stdout.out == """
+  expect replan(school, entries).printed() == """
     NIGHT BY NIGHT (the old method)
     Puppy  First night  Last night  Nights  Host    Handover
     Alfie  2027-07-01   2027-07-04       4  Baker
@@ -330,8 +354,7 @@ test "if no night stands, each has its reason and the last line is as usual" {
     agreement("Ember", "Okafor", "xx"),
     agreement("cleo", "baker", "..xxxxx"),
   ]
-  expect replan(school, entries) == 0
-  expect Stdout.out == """
+  expect replan(school, entries).printed() == """
     NIGHT BY NIGHT (the old method)
     Puppy  First night  Last night  Nights  Host       Handover
     Cleo   2027-07-01   2027-07-06       6  Chen
@@ -371,8 +394,7 @@ test "a gap between two agreed stays adds no handover" {
   school =
     named(sketch(["xxxxxxxxxx"], ["1111111111", "1111", "....111111"]), "Alfie", "Baker Chen Patel")
   entries = [agreement("Alfie", "Patel", "........xx"), agreement("Alfie", "Chen", "xxxxxxxx")]
-  expect replan(school, entries) == 0
-  expect Stdout.out == """
+  expect replan(school, entries).printed() == """
     NIGHT BY NIGHT (the old method)
     Puppy  First night  Last night  Nights  Host   Handover
     Alfie  2027-07-01   2027-07-04       4  Chen
@@ -400,8 +422,7 @@ test "a gap between two agreed stays adds no handover" {
 }
 
 test "with an empty list, every stay is still to agree, by host, date and puppy" {
-  expect replan(sketch(["..x", ".xx", "xxx"], [".33", "1"]), []) == 0
-  expect Stdout.out.contains("""
+  expect replan(sketch(["..x", ".xx", "xxx"], [".33", "1"]), []).printed().contains("""
     AGREED BUT NOT KEPT
     None
 
@@ -417,8 +438,7 @@ test "with an empty list, every stay is still to agree, by host, date and puppy"
 }
 
 // Reads a printed table back as a line for each night, with its day number in place of the dates.
-fn printed_nights(title: Str) -> List<Text> {
-  printed = Stdout.out.utf8_lossy()
+fn printed_nights(printed: Str, title: Str) -> List<Text> {
   section =
     printed.split_text("\n\n").first_where(text => text.starts_with(title)) else panic("no {title}")
   var lines = List<Text>()
@@ -438,14 +458,15 @@ fn day_number(date: Str) -> Int { json.decode<Date>(json.quote(date)).day_number
 
 fn expect_replanned_as_in_model(school: Roster, entries: [Entry]) {
   (kept, fallen) = exhaustive.judge(school, entries)
-  expect replan(school, entries) == 0
-  expect printed_nights("AGREED BUT NOT KEPT") == fallen
+  printed = replan(school, entries).printed()
+  expect printed_nights(printed, "AGREED BUT NOT KEPT") == fallen
 
   kept_beds = kept.map((key, host) => "puppy {key.0}, {key.1}, host {host}")
-  (old_beds, new_beds) = (printed_nights("NIGHT BY NIGHT"), printed_nights("WHOLE STAYS"))
+  old_beds = printed_nights(printed, "NIGHT BY NIGHT")
+  new_beds = printed_nights(printed, "WHOLE STAYS")
   expect kept_beds.all(bed => old_beds.has(bed) and new_beds.has(bed))
 
-  to_agree = printed_nights("STILL TO AGREE").map(line => {
+  to_agree = printed_nights(printed, "STILL TO AGREE").map(line => {
     (host, rest) = line.cut_text(", ")
     "{rest else ""}, {host}"
   })
@@ -455,8 +476,8 @@ fn expect_replanned_as_in_model(school: Roster, entries: [Entry]) {
 
   fewest = exhaustive.fewest_uncovered(school, kept)
   expect new_beds.count(bed => bed.ends_with("UNCOVERED")) == fewest
-  expect Stdout.out.ends_with("with these hosts.\n") == (fewest > 0 and kept.is_empty())
-  expect Stdout.out.ends_with("and agreed stays.\n") == (fewest > 0 and not kept.is_empty())
+  expect printed.ends_with("with these hosts.\n") == (fewest > 0 and kept.is_empty())
+  expect printed.ends_with("and agreed stays.\n") == (fewest > 0 and not kept.is_empty())
 }
 
 test "a replanned report agrees with the model, whatever was agreed" (seed: u64) {
@@ -466,20 +487,19 @@ test "a replanned report agrees with the model, whatever was agreed" (seed: u64)
 
 test "replanning from saved stays changes nothing if the roster is the same" (seed: u64) {
   school = varied_school(seed, 8, 5, 12)
-  expect run_on(json.encode(school), ["--stays"]) == 0
-  saved = replace(edit Stdout.out, [])
-  expect replan(school, agreed.parse(saved), ["--stays"]) == 0 and Stdout.out == saved
-  expect replan(school, agreed.parse(saved)) == 0
-  expect Stdout.out.contains("\n\nAGREED BUT NOT KEPT\nNone\n\nSTILL TO AGREE\nNone\n\nTOTALS")
+  saved = plan_afresh(school, ["--stays"]).printed()
+  expect replan(school, agreed.parse(saved), ["--stays"]).printed() == saved
+  expect replan(school, agreed.parse(saved))
+    .printed()
+    .contains("\n\nAGREED BUT NOT KEPT\nNone\n\nSTILL TO AGREE\nNone\n\nTOTALS")
 }
 
 test "a puppy whose raiser isn't a host is named, and nothing is planned" {
   var school = named(sketch(["..xxxxxxxx", "....xxxx"], [all_july(1)]), "Alfie Bess", "Patel")
   raiser = each("Okafor", "patel")
   school.puppies[1].raised_by = raiser
-  expect run_on(json.encode(school)) == 1 and Stdout.out == ""
-  expect Log.lines
-    == ["holiday-cover: puppies: Bess is raised by \"{raiser}\", but no host has that name"]
+  expect plan_afresh(school)
+    == refusal(1, "puppies: Bess is raised by \"{raiser}\", but no host has that name")
 }
 
 test "a host takes no guests while their own puppy is away" {
@@ -489,8 +509,7 @@ test "a host takes no guests while their own puppy is away" {
     "Patel Chen",
   )
   school.puppies[1].raised_by = "Patel"
-  expect run_on(json.encode(school)) == 0
-  expect Stdout.out == """
+  expect plan_afresh(school).printed() == """
     NIGHT BY NIGHT (the old method)
     Puppy  First night  Last night  Nights  Host   Handover
     Alfie  2027-07-03   2027-07-04       2  Patel
@@ -512,8 +531,7 @@ test "a host takes no guests while their own puppy is away" {
 test "a raiser is free on either side of their holiday, but only within their free dates" {
   var school = named(sketch(["..xxxxxxxx", "....xxxx"], ["111111111"]), "Alfie Bess", "Patel")
   school.puppies[1].raised_by = "Patel"
-  expect run_on(json.encode(school)) == 0
-  expect Stdout.out == """
+  expect plan_afresh(school).printed() == """
     NIGHT BY NIGHT (the old method)
     Puppy  First night  Last night  Nights  Host       Handover
     Alfie  2027-07-03   2027-07-04       2  Patel
@@ -546,8 +564,7 @@ test "every absence of every puppy that a host raises counts" {
     "Patel Chen",
   )
   for id in [1, 2] { school.puppies[id].raised_by = "Patel" }
-  expect run_on(json.encode(school)) == 0
-  expect Stdout.out == """
+  expect plan_afresh(school).printed() == """
     NIGHT BY NIGHT (the old method)
     Puppy  First night  Last night  Nights  Host       Handover
     Alfie  2027-07-03   2027-07-03       1  Patel
@@ -586,8 +603,7 @@ test "an agreed night that's lost to the host's holiday is reported as not free"
     "Patel Chen",
   )
   school.puppies[1].raised_by = "Patel"
-  expect replan(school, [agreement("Alfie", "Patel", "..xxxxxxxx")]) == 0
-  expect Stdout.out == """
+  expect replan(school, [agreement("Alfie", "Patel", "..xxxxxxxx")]).printed() == """
     NIGHT BY NIGHT (the old method)
     Puppy  First night  Last night  Nights  Host   Handover
     Alfie  2027-07-03   2027-07-06       4  Patel
@@ -624,8 +640,7 @@ test "two raisers can swap, since their own puppies use up no place" {
   )
   school.puppies[0].raised_by = "Chen"
   school.puppies[1].raised_by = "Patel"
-  expect run_on(json.encode(school), ["--stays"]) == 0
-  expect Stdout.out.lines() == [
+  expect plan_afresh(school, ["--stays"]).printed().lines() == [
     "[",
     `{"puppy":"Alfie","host":"Patel","first_night":"2027-07-03","last_night":"2027-07-09"},`,
     `{"puppy":"Bess","host":"Chen","first_night":"2027-07-10","last_night":"2027-07-16"}`,
@@ -637,7 +652,7 @@ test "a plan from Python that sends a puppy to an empty house is never printed" 
   var school = sketch(["x"], ["1"])
   school.puppies[0].raised_by = "host 0"
   OldModule.place_night_by_night.answer_next([[0]])
-  expect run_on(json.encode(school)) == 3 and Stdout.out == ""
+  expect plan_afresh(school) == refusal(3, old_plan_broke_a_rule)
 }
 
 test "a school whose hosts raise puppies gets the model's fullest cover" (seed: u64) {
@@ -652,8 +667,7 @@ test "a school whose hosts raise puppies is replanned as in the model" (seed: u6
 
 test "stays that were saved before raisers were named are judged as in the model" (seed: u64) {
   school = varied_school(seed, 6, 4, 8)
-  expect run_on(json.encode(school), ["--stays"]) == 0
-  saved = replace(edit Stdout.out, [])
+  saved = plan_afresh(school, ["--stays"]).printed()
   expect_replanned_as_in_model(with_raisers(seed, school), agreed.parse(saved))
 }
 
@@ -661,8 +675,7 @@ test "a puppy that can't live with dogs isn't sent to a host whose own puppy is 
   var school = named(sketch(["", "..xxxx"], [all_july(1), all_july(1)]), "Alfie Bess", "Chen Patel")
   school.puppies[0].raised_by = "Chen"
   school.puppies[1].cannot_live_with = [:dogs]
-  expect run_on(json.encode(school)) == 0
-  expect Stdout.out == """
+  expect plan_afresh(school).printed() == """
     NIGHT BY NIGHT (the old method)
     Puppy  First night  Last night  Nights  Host   Handover
     Bess   2027-07-03   2027-07-06       4  Patel
@@ -687,8 +700,7 @@ test "a puppy that can't live with dogs shares with no other guest" {
   school.puppies[0].cannot_live_with = [:cats]
   school.puppies[1].cannot_live_with = [:dogs]
   school.hosts[1].lives_with = [:cats]
-  expect run_on(json.encode(school)) == 0
-  expect Stdout.out == """
+  expect plan_afresh(school).printed() == """
     NIGHT BY NIGHT (the old method)
     Puppy  First night  Last night  Nights  Host   Handover
     Alfie  2027-07-03   2027-07-06       4  Chen
@@ -712,8 +724,7 @@ test "the raiser of a puppy that can't live with dogs takes no guests, even if t
   var school = named(sketch(["", "..xxxx"], [all_july(2), "1111"]), "Alfie Bess", "Chen Patel")
   school.puppies[0].raised_by = "Chen"
   school.puppies[0].cannot_live_with = [:dogs]
-  expect run_on(json.encode(school)) == 0
-  expect Stdout.out == """
+  expect plan_afresh(school).printed() == """
     NIGHT BY NIGHT (the old method)
     Puppy  First night  Last night  Nights  Host       Handover
     Bess   2027-07-03   2027-07-04       2  Patel
@@ -750,8 +761,7 @@ test "an agreed night that's lost because a puppy can't live with dogs is report
     agreement("Cleo", "Chen", ".......xxx"),
     agreement("Digby", "Baker", "...........xx"),
   ]
-  expect replan(school, entries) == 0
-  expect Stdout.out == """
+  expect replan(school, entries).printed() == """
     NIGHT BY NIGHT (the old method)
     Puppy  First night  Last night  Nights  Host   Handover
     Alfie  2027-07-03   2027-07-06       4  Chen
@@ -793,18 +803,16 @@ test "two puppies in one group can't have one raiser" {
   var school = named(sketch(["", "..xxxx"], [all_july(1), all_july(1)]), "Alfie Bess", "Chen Patel")
   for edit puppy in school.puppies { puppy.raised_by = "Chen" }
   school.keep_apart = [["Alfie", "Bess"]]
-  expect run_on(json.encode(school)) == 1 and Stdout.out == ""
-  expect Log.lines
-    == ["holiday-cover: puppies: Alfie and Bess must be kept apart, but Chen raises both"]
+  expect plan_afresh(school)
+    == refusal(1, "puppies: Alfie and Bess must be kept apart, but Chen raises both")
 }
 
 test "a puppy that can't live with dogs can't share a raiser, even if neither is ever away" {
   var school = named(sketch(["", ""], [all_july(1), all_july(1)]), "Alfie Bess", "Chen Patel")
   for edit puppy in school.puppies { puppy.raised_by = "Chen" }
   school.puppies[each(0, 1)].cannot_live_with = [:dogs]
-  expect run_on(json.encode(school), ["--stays"]) == 1 and Stdout.out == ""
-  expect Log.lines
-    == ["holiday-cover: puppies: Alfie and Bess must be kept apart, but Chen raises both"]
+  expect plan_afresh(school, ["--stays"])
+    == refusal(1, "puppies: Alfie and Bess must be kept apart, but Chen raises both")
 }
 
 test "two puppies can have one raiser if each is only kept apart from a third" {
@@ -815,8 +823,7 @@ test "two puppies can have one raiser if each is only kept apart from a third" {
   )
   for id in [0, 1] { school.puppies[id].raised_by = "Chen" }
   school.keep_apart = [["Alfie", "Cleo"], ["Bess", "Cleo"]]
-  expect run_on(json.encode(school), ["--stays"]) == 0
-  expect Stdout.out.lines() == [
+  expect plan_afresh(school, ["--stays"]).printed().lines() == [
     "[",
     `{"puppy":"Alfie","host":"Patel","first_night":"2027-07-03","last_night":"2027-07-06"},`,
     `{"puppy":"Bess","host":"Patel","first_night":"2027-07-03","last_night":"2027-07-06"},`,
