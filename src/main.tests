@@ -2,7 +2,8 @@
 // prints are in end_to_end/, which has a file for each subject.
 import json
 import system { FakeDisk, FakeEnv, FakeLog, FakeStdout }
-import ./sketches { agreement, all_july, sketch }
+import time { Date }
+import ./sketches { agreement, all_july, named, sketch }
 
 // What one run of the command did.
 pub data Run { exit_code: u8, output: Text = "", errors: List<Text> = [] }
@@ -51,6 +52,19 @@ test "a mistake in the roster is named, and nothing is planned" {
     == refusal(1, "keep_apart: there's no puppy named puppy 7")
 }
 
+test "two hosts whose names read the same are refused" {
+  var school = named(sketch(["..xxx"], [all_july(1), all_july(1)]), "Alfie", "Baker")
+  school.hosts[1].name = "BAKER "
+  expect plan_afresh(school) == refusal(1, "hosts: BAKER  is listed twice")
+}
+
+test "an absence of just over ten years is refused, and its puppy is named" {
+  var school = named(sketch(["....x"], [all_july(1)]), "Alfie", "Baker")
+  school.puppies[0].away[0].last_night = Date { year: 2037, month: 7, day: 5 }
+  expect plan_afresh(school)
+    == refusal(1, "puppies: Alfie is away for more than ten years from 2027-07-05")
+}
+
 test "a mistake in the agreed stays is named, and nothing is planned" {
   entries = [
     agreement("puppy 1", "host 0", "..xxx"),
@@ -66,7 +80,8 @@ test "a missing file is reported" {
 }
 
 test "a missing file of agreed stays is reported" {
-  expect plan_afresh(sketch([], []), ["--agreed", "lost.json"])
+  school = if each(true, false) { sketch([], []) } else { sketch(["..xxx"], [all_july(1)]) }
+  expect plan_afresh(school, ["--agreed", "lost.json"])
     == refusal(2, `"lost.json": no such file or folder`)
 }
 

@@ -1,5 +1,5 @@
 // Puppies that are in a `keep_apart` group together.
-import ../main { plan_afresh, refusal }
+import ../main { plan_afresh, plan_from_text, refusal }
 import ../sketches { all_july, named, sketch }
 
 test "a large litter that must be kept apart is planned" {
@@ -47,4 +47,36 @@ test "two puppies can have one raiser if each is only kept apart from a third" {
     `{"puppy":"Cleo","host":"Patel","first_night":"2027-07-08","last_night":"2027-07-09"}`,
     "]",
   ]
+}
+
+test "one of a group may arrive on the day that another leaves, even after a leap day" {
+  contents = `
+    {"puppies": [
+      {"name": "Bess", "born": "2027-05-01",
+       "away": [{"first_night": "2028-03-01", "last_night": "2028-03-03"}]},
+      {"name": "Alfie", "born": "2027-05-01",
+       "away": [{"first_night": "2028-02-27", "last_night": "2028-02-29"}]}],
+    "hosts": [
+      {"name": "Adams", "limit": 0, "hours_alone": 2,
+       "free": [{"first_night": "2028-02-01", "last_night": "2028-03-31"}]},
+      {"name": "Baker", "limit": 2, "hours_alone": 2,
+       "free": [{"first_night": "2028-02-01", "last_night": "2028-03-31"}]}],
+    "keep_apart": [["Alfie", "Bess"]]}
+    `
+  expect plan_from_text(contents).printed() == """
+    NIGHT BY NIGHT (the old method)
+    Puppy  First night  Last night  Nights  Host   Handover
+    Alfie  2028-02-27   2028-02-29       3  Baker
+    Bess   2028-03-01   2028-03-03       3  Baker
+
+    WHOLE STAYS
+    Puppy  First night  Last night  Nights  Host   Handover
+    Alfie  2028-02-27   2028-02-29       3  Baker
+    Bess   2028-03-01   2028-03-03       3  Baker
+
+    TOTALS          Nights away  Stays  Handovers  Uncovered nights
+    Night by night            6      2          0                 0
+    Whole stays               6      2          0                 0
+
+    """
 }

@@ -2,7 +2,7 @@
 import ../agreed
 import ../main { plan_afresh, replan }
 import ../random_schools { varied_school }
-import ../sketches { agreement, sketch }
+import ../sketches { agreement, all_july, named, sketch }
 
 test "stays are saved in the report's order, without uncovered stretches" {
   var school = sketch(["...xxxxxx", "xxx........xx"], ["11111", ".....11", ".......111111"])
@@ -21,6 +21,13 @@ test "stays are saved in the report's order, without uncovered stretches" {
 
 test "with no stays to save, each bracket still has its own line" {
   expect plan_afresh(sketch(["xx"], []), ["--stays"]).printed() == "[\n]\n"
+}
+
+test "with nothing agreed and no suitable host, an empty list is saved" {
+  var school = named(sketch(["..xxx"], [all_july(1)]), "Alfie", "Baker")
+  school.puppies[0].cannot_live_with = [:small_pets]
+  school.hosts[0].lives_with = [:small_pets]
+  expect replan(school, [], ["--stays"]).printed() == "[\n]\n"
 }
 
 test "agreed and new nights are saved as whole stays, spelled as in the roster" {
