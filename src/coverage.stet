@@ -11,7 +11,7 @@ import ./litters { LitterId, are_litters, find_large_litters, find_litters }
 import ./loners
 import ./one_night {
   Bed, is_rearrangement, are_within_limits, covered_count, is_fullest_on, guest_count,
-  have_no_clash, limits_on, obeys_rules_on, suits,
+  have_known_absences, have_known_hosts, have_no_clash, limits_on, obeys_rules_on, suits,
 }
 import ./nights { Night }
 import ./problem { AbsenceId, Problem }
@@ -90,10 +90,8 @@ pub fn fullest(
 // Bans every puppy from the homes where one that it must part from has a standing bed. So no clash
 // involves a standing bed, which branching couldn't take away.
 fn first_branch(problem: Problem, start: [Bed]) -> Branch {
-  proved require have_no_clash(problem, start) and every bed in start {
-    bed.absence < problem.absences.size and if bed.host is some(host) { host < problem.homes.size }
-  }
-
+  proved require have_known_absences(problem, start) and have_known_hosts(start, problem.homes.size)
+  proved require have_no_clash(problem, start)
   claim result.beds == start and result.bans.size == problem.homes.size
   claim every other: List<Bed> {
     if is_rearrangement(other, start) and have_no_clash(problem, other) { result.allows(other) }
@@ -157,10 +155,7 @@ fn covered(beds: [Bed]) -> Size { beds.count(bed => bed.host is not none) }
 
 // The positions of each home's beds, in order.
 fn guests_by_home(beds: [Bed], home_count: Size) -> List<List<Size>> {
-  proved require every bed in beds {
-    if bed.host is some(host) { host < home_count }
-  }
-
+  proved require have_known_hosts(beds, home_count)
   claim result.size == home_count and are_guests_of(result, beds)
 
   var guests = List.filled(home_count, List<Size>())
@@ -173,10 +168,7 @@ fn guests_by_home(beds: [Bed], home_count: Size) -> List<List<Size>> {
 
 // A puppy that shares a home with one that it must part from, and that home.
 fn first_clash(problem: Problem, beds: [Bed]) -> (AbsenceId, HostId)? {
-  proved require every bed in beds {
-    bed.absence < problem.absences.size and if bed.host is some(host) { host < problem.homes.size }
-  }
-
+  proved require have_known_absences(problem, beds) and have_known_hosts(beds, problem.homes.size)
   claim if result is none { have_no_clash(problem, beds) }
   claim if result is some((absence, host)) {
     absence < problem.absences.size and host < problem.homes.size

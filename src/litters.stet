@@ -1,6 +1,6 @@
 // Sorts one night's puppies into litters. Here a litter is any puppies that must all be kept apart
 // from each other, whether or not they're related.
-import ./one_night { Bed }
+import ./one_night { Bed, have_known_absences }
 import ./problem { Problem }
 
 // A litter is known by the position of the bed that began it.
@@ -19,7 +19,7 @@ pub spec fn are_litters(problem: Problem, beds: [Bed], litter_of: [LitterId]) ->
 // Returns a litter for each bed. If no puppy is in two of the roster's groups, the litters are
 // those groups. Otherwise some puppies that must part may be in different litters.
 pub fn find_litters(problem: Problem, beds: [Bed]) -> List<LitterId> {
-  proved require every bed in beds { bed.absence < problem.absences.size }
+  proved require have_known_absences(problem, beds)
   claim are_litters(problem, beds, result)
 
   litters_begun_by(problem, beds, List.filled_by(beds.size, at => at))
@@ -27,7 +27,7 @@ pub fn find_litters(problem: Problem, beds: [Bed]) -> List<LitterId> {
 
 // The same, but where groups overlap it's the large ones that stay whole, wherever they're listed.
 pub fn find_large_litters(problem: Problem, beds: [Bed]) -> List<LitterId> {
-  proved require every bed in beds { bed.absence < problem.absences.size }
+  proved require have_known_absences(problem, beds)
   claim are_litters(problem, beds, result)
 
   counts = beds.map(bed => beds.count(other => problem.must_part(bed.absence, other.absence)))
@@ -37,7 +37,7 @@ pub fn find_large_litters(problem: Problem, beds: [Bed]) -> List<LitterId> {
 
 // Each of `firsts` in turn begins a litter, unless it's in one already.
 fn litters_begun_by(problem: Problem, beds: [Bed], firsts: [Size]) -> List<LitterId> {
-  proved require every bed in beds { bed.absence < problem.absences.size }
+  proved require have_known_absences(problem, beds)
   proved require every first in firsts { first < beds.size }
   claim are_litters(problem, beds, result)
 
@@ -81,7 +81,7 @@ fn likely_littermates(
   has_litter: [Bool],
 ) -> List<Size> {
   proved require has_litter.size == beds.size
-  proved require first < beds.size and every bed in beds { bed.absence < problem.absences.size }
+  proved require first < beds.size and have_known_absences(problem, beds)
   claim every at in result { at < beds.size }
 
   apart = beds.filter(bed => problem.must_part(beds[first].absence, bed.absence))

@@ -2,17 +2,15 @@
 part proofs/loners
 
 import ./one_night {
-  Bed, are_within_limits, covered_count, guest_count, have_no_clash, is_rearrangement,
+  Bed, are_within_limits, covered_count, guest_count, have_known_absences, have_known_hosts,
+  have_no_clash, is_rearrangement,
 }
 import ./problem { Problem }
 import ./roster { HostId, Limit }
 
 // The largest home in which a loner has company. Most beds are at stake there.
 pub fn home_in_dispute(problem: Problem, limits: [Limit], beds: [Bed]) -> HostId? {
-  proved require every bed in beds {
-    bed.absence < problem.absences.size and if bed.host is some(host) { host < limits.size }
-  }
-
+  proved require have_known_absences(problem, beds) and have_known_hosts(beds, limits.size)
   claim if result is some(host) { host < limits.size }
 
   var has_sharer = List.filled(limits.size, false)
@@ -38,7 +36,7 @@ pub fn fit_in_smaller_homes(problem: Problem, limits: [Limit], beds: [Bed], size
 
 // A ceiling on the night's cover. A matching can't see that a loner wastes its home's other beds.
 pub fn most_covered(problem: Problem, limits: [Limit], beds: [Bed]) -> Size {
-  proved require every bed in beds { bed.absence < problem.absences.size }
+  proved require have_known_absences(problem, beds)
   proved require limits.size == problem.homes.size
   claim every other: List<Bed> {
     if is_rearrangement(other, beds)
@@ -87,7 +85,7 @@ fn total_room(sizes: [Size], weight: Size) -> i128 {
 }
 
 fn is_apart_from_all(problem: Problem, beds: [Bed], at: Size) -> Bool {
-  proved require at < beds.size and every bed in beds { bed.absence < problem.absences.size }
+  proved require at < beds.size and have_known_absences(problem, beds)
   claim result == every other, bed in beds {
     other == at or problem.are_apart(beds[at].absence, bed.absence)
   }

@@ -8,6 +8,16 @@ import ./rules { Route, accounts_for_every_night, host_on, keeps_standing_nights
 // A standing bed was agreed with its host, so its puppy can't be moved.
 pub data Bed { absence: AbsenceId, host: HostId?, is_standing: Bool = false }
 
+pub spec fn have_known_absences(problem: Problem, beds: [Bed]) -> Bool {
+  every bed in beds { bed.absence < problem.absences.size }
+}
+
+pub spec fn have_known_hosts(beds: [Bed], home_count: Int) -> Bool {
+  every bed in beds {
+    if bed.host is some(host) { host < home_count }
+  }
+}
+
 // The rules of a plan, for one night.
 pub spec fn obeys_rules_on(problem: Problem, night: Int, beds: [Bed]) -> Bool {
   are_within_limits(problem, limits_on(problem, night), beds) and have_no_clash(problem, beds)
