@@ -8,6 +8,30 @@ import ./rules { Route, accounts_for_every_night, host_on, keeps_standing_nights
 // A standing bed was agreed with its host, so its puppy can't be moved.
 pub data Bed { absence: AbsenceId, host: HostId?, is_standing: Bool = false }
 
+// The positions of each home's beds, in order.
+pub fn guests_by_home(beds: [Bed], home_count: Size) -> List<List<Size>> {
+  proved require have_known_hosts(beds, home_count)
+  claim result.size == home_count and are_guests_of(result, beds)
+
+  var guests = List.filled(home_count, List<Size>())
+  for at, bed in beds {
+    if bed.host is some(host) { guests[host].push(at) }
+  }
+
+  guests
+}
+
+// Each home's list has the positions of just its beds.
+pub spec fn are_guests_of(guests: [List<Size>], beds: [Bed]) -> Bool {
+  every host, here in guests {
+    here.size == guest_count(beds, host)
+      and every guest in here { guest < beds.size and beds[guest].host == host }
+  }
+    and every at, bed in beds {
+      if bed.host is some(host) { host < guests.size and guests[host].has(at) }
+    }
+}
+
 pub spec fn have_known_absences(problem: Problem, beds: [Bed]) -> Bool {
   every bed in beds { bed.absence < problem.absences.size }
 }
