@@ -1,21 +1,33 @@
 // Finds beds for as many puppies as possible on one night, whatever that costs in handovers.
 //
-// If only littermates must be kept apart, this is a maximum matching in which a home takes one
-// puppy from each litter. With groups that overlap it's NP-hard, so it's solved by branch and
-// bound: match everyone, and if two who must part share a home, then either the first is banned
-// from it, or all who must part from the first are. The search stops early if it reaches a ceiling.
+// If only littermates had to be kept apart, a matching would do (matching.stet). With groups that
+// overlap, or with loners, it's NP-hard, so it's solved by branch and bound. Each branch is
+// matched, and is dropped if even that covers no more than the best so far. If its matching puts
+// together two puppies that must part, it's split in one of two ways:
+// - If a loner shares a home with a puppy that isn't one, then that home is either closed to
+//   loners, or kept for them (loners.stet).
+// - Otherwise, either the first of the two is banned from the home, or all who must part from it
+//   are.
+//
+// The search ends when it has no branches left, reaches a ceiling, or runs out of tries.
 import bitset { BitSet }
 import ./branch { Branch }
 import ./litters { LitterId, are_litters, find_large_litters, find_litters }
 import ./loners
 import ./matching { filled }
 import ./one_night {
-  Bed, are_within_limits, covered_count, guests_by_home, have_known_absences, have_known_hosts,
-  have_no_clash, is_fullest_on, is_rearrangement, limits_on, obeys_rules_on,
+  Bed, are_within_limits, covered, covered_count, guests_by_home, have_known_absences,
+  have_known_hosts, have_no_clash, is_fullest_on, is_rearrangement, limits_on, obeys_rules_on,
 }
 import ./nights { Night }
 import ./problem { AbsenceId, Problem }
 import ./roster { HostId, Limit }
+
+// How many branches one night's search may try, since a hard night has too many to try them all. It
+// limits tries and not time, so that a roster always gets the same plan. The number is only a
+// compromise: with it, 240 puppies can use every try for a fortnight and still be planned in
+// seconds.
+const tries_per_night = 5000
 
 // If `is_best`, no arrangement covers more puppies. Otherwise the search ran out of tries.
 pub data Arrangement { beds: List<Bed>, is_best: Bool }
@@ -26,7 +38,7 @@ pub fn fullest(
   problem: Problem,
   night: Night,
   start: [Bed],
-  max_tries: Size = 5000,
+  max_tries: Size = tries_per_night,
 ) -> Arrangement {
   proved require obeys_rules_on(problem, night, start)
   claim is_rearrangement(result.beds, start) and obeys_rules_on(problem, night, result.beds)
@@ -123,27 +135,20 @@ fn split(
   claim if result is none { have_no_clash(problem, branch.beds) }
   claim if result is some((a, b)) { branch.is_split_into(problem, limits, a, b) }
 
-  // A home is either for a loner or for puppies that can share. Deciding that for one puppy at a
-  // time would use up the tries.
-  if loners.home_in_dispute(problem, limits, branch.beds) is some(home) {
-    for_sharers = branch.with_bans(home, other => problem.lives_alone(other))
-    for_loner = filled(
-      branch.with_bans(home, other => not problem.lives_alone(other)),
-      problem,
-      limits,
-      litter_of,
-    )
-    is_loner_first = covered(for_loner.beds) == covered(branch.beds)
-      and not loners.fit_in_smaller_homes(problem, limits, branch.beds, limits[home])
-    return if is_loner_first { (for_sharers, for_loner) } else { (for_loner, for_sharers) }
-  }
+  loners.split_on_home(branch, problem, limits, litter_of)
+    else split_on_puppy(branch, problem, limits)
+}
+
+// Of a puppy and those in its home that it must part from, bans one side or the other from there.
+fn split_on_puppy(branch: Branch, problem: Problem, limits: [Limit]) -> (Branch, Branch)? {
+  proved require branch.fits(problem, limits)
+  claim if result is none { have_no_clash(problem, branch.beds) }
+  claim if result is some((a, b)) { branch.is_split_into(problem, limits, a, b) }
 
   (absence, host) = try first_clash(problem, branch.beds)
   without_it = branch.with_bans(host, other => other == absence)
   (without_it, branch.with_bans(host, other => problem.must_part(absence, other)))
 }
-
-fn covered(beds: [Bed]) -> Size { beds.count(bed => bed.host is not none) }
 
 // A puppy that shares a home with one that it must part from, and that home.
 fn first_clash(problem: Problem, beds: [Bed]) -> (AbsenceId, HostId)? {

@@ -5,7 +5,7 @@ import ./rules
 import ./sketches { first_night, sketch }
 
 // For a problem that has only one night.
-fn arranged(to_solve: Problem, max_tries: Size = 5000) -> Arrangement {
+fn arranged(to_solve: Problem, max_tries: Size = tries_per_night) -> Arrangement {
   start = List.filled_by(to_solve.absences.size, absence => Bed { absence, host: none })
   fullest(to_solve, first_night.day_number(), start, max_tries)
 }

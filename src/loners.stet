@@ -1,15 +1,44 @@
 // What one night's search knows about loners, which are the puppies that need a home to themselves.
 part proofs/loners
 
+import ./branch { Branch }
+import ./litters { LitterId, are_litters }
+import ./matching { filled }
 import ./one_night {
-  Bed, are_within_limits, covered_count, guest_count, have_known_absences, have_known_hosts,
-  have_no_clash, is_rearrangement,
+  Bed, are_within_limits, covered, covered_count, guest_count, have_known_absences,
+  have_known_hosts, have_no_clash, is_rearrangement,
 }
 import ./problem { Problem }
 import ./roster { HostId, Limit }
 
-// The largest home in which a loner has company. Most beds are at stake there.
-pub fn home_in_dispute(problem: Problem, limits: [Limit], beds: [Bed]) -> HostId? {
+// Returns a branch in which a disputed home is closed to loners and one in which it's kept for
+// them, or none if no home is disputed. Banning one puppy at a time would use up the search's
+// tries. The second branch is the one to try first.
+pub fn split_on_home(
+  branch: Branch,
+  problem: Problem,
+  limits: [Limit],
+  litter_of: [LitterId],
+) -> (Branch, Branch)? {
+  proved require branch.fits(problem, limits) and are_litters(problem, branch.beds, litter_of)
+  claim if result is some((a, b)) { branch.is_split_into(problem, limits, a, b) }
+
+  home = try home_in_dispute(problem, limits, branch.beds)
+  for_sharers = branch.with_bans(home, other => problem.lives_alone(other))
+  without_sharers = branch.with_bans(home, other => not problem.lives_alone(other))
+  for_loner = filled(without_sharers, problem, limits, litter_of)
+
+  // The search may give up before it comes back to the other branch, so it starts with the likelier
+  // one. That's usually the sharers', since a loner wastes the home's other beds. It's the loner's
+  // only if the smaller homes are too few for the loners, and giving up this one costs no puppy a
+  // bed.
+  is_loner_first = covered(for_loner.beds) == covered(branch.beds)
+    and not fit_in_smaller_homes(problem, limits, branch.beds, limits[home])
+  if is_loner_first { (for_sharers, for_loner) } else { (for_loner, for_sharers) }
+}
+
+// The largest home that has both a loner and a sharer. Most beds are at stake there.
+fn home_in_dispute(problem: Problem, limits: [Limit], beds: [Bed]) -> HostId? {
   proved require have_known_absences(problem, beds) and have_known_hosts(beds, limits.size)
   claim if result is some(host) { host < limits.size }
 
@@ -30,7 +59,7 @@ pub fn home_in_dispute(problem: Problem, limits: [Limit], beds: [Bed]) -> HostId
 }
 
 // Whether there are as many homes below this size as there are loners.
-pub fn fit_in_smaller_homes(problem: Problem, limits: [Limit], beds: [Bed], size: Limit) -> Bool {
+fn fit_in_smaller_homes(problem: Problem, limits: [Limit], beds: [Bed], size: Limit) -> Bool {
   beds.count(bed => problem.lives_alone(bed.absence)) <= limits.count(limit => 0 < limit < size)
 }
 

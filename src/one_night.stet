@@ -8,6 +8,8 @@ import ./rules { Route, accounts_for_every_night, host_on, keeps_standing_nights
 // A standing bed was agreed with its host, so its puppy can't be moved.
 pub data Bed { absence: AbsenceId, host: HostId?, is_standing: Bool = false }
 
+pub fn covered(beds: [Bed]) -> Size { beds.count(bed => bed.host is not none) }
+
 // The positions of each home's beds, in order.
 pub fn guests_by_home(beds: [Bed], home_count: Size) -> List<List<Size>> {
   proved require have_known_hosts(beds, home_count)
