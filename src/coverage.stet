@@ -22,6 +22,7 @@ import ./one_night {
 import ./nights { Night }
 import ./problem { AbsenceId, Problem }
 import ./roster { HostId, Limit }
+import ./weighing
 
 // How many branches one night's search may try, since a hard night has too many to try them all. It
 // limits tries and not time, so that a roster always gets the same plan. The number is only a
@@ -111,7 +112,9 @@ fn first_branch(problem: Problem, start: [Bed]) -> Branch {
   branch
 }
 
-// No arrangement in the branch covers more puppies than this.
+// No arrangement in the branch covers more puppies than this. Without it, a night that's short of
+// homes for a large group or for loners would use every try, and still not be known to be the
+// fullest.
 fn ceiling_of(branch: Branch, problem: Problem, limits: [Limit]) -> Size {
   proved require limits.size == problem.homes.size
     and are_within_limits(problem, limits, branch.beds)
@@ -120,7 +123,7 @@ fn ceiling_of(branch: Branch, problem: Problem, limits: [Limit]) -> Size {
   }
 
   matched = filled(branch, problem, limits, find_large_litters(problem, branch.beds))
-  min(covered(matched.beds), loners.most_covered(problem, limits, branch.beds))
+  min(covered(matched.beds), weighing.most_covered(problem, limits, branch.beds))
 }
 
 // Returns two branches that each rule out one clash, or none if there's no clash. The second is the

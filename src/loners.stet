@@ -1,13 +1,12 @@
-// What one night's search knows about loners, which are the puppies that need a home to themselves.
-part proofs/loners
-
+// How one night's search shares out homes between loners and sharers. A loner is a puppy that can't
+// live with dogs, and a sharer is any other.
+//
+// This goes by the roster's `dogs` alone, so a night without loners is searched only puppy by
+// puppy. The ceiling in weighing.stet has a wider test, and says why.
 import ./branch { Branch }
 import ./litters { LitterId, are_litters }
 import ./matching { filled }
-import ./one_night {
-  Bed, are_within_limits, covered, covered_count, guest_count, have_known_absences,
-  have_known_hosts, have_no_clash, is_rearrangement,
-}
+import ./one_night { Bed, covered, have_known_absences, have_known_hosts }
 import ./problem { Problem }
 import ./roster { HostId, Limit }
 
@@ -61,67 +60,4 @@ fn home_in_dispute(problem: Problem, limits: [Limit], beds: [Bed]) -> HostId? {
 // Whether there are as many homes below this size as there are loners.
 fn fit_in_smaller_homes(problem: Problem, limits: [Limit], beds: [Bed], size: Limit) -> Bool {
   beds.count(bed => problem.lives_alone(bed.absence)) <= limits.count(limit => 0 < limit < size)
-}
-
-// A ceiling on the night's cover. A matching can't see that a loner wastes its home's other beds.
-pub fn most_covered(problem: Problem, limits: [Limit], beds: [Bed]) -> Size {
-  proved require have_known_absences(problem, beds)
-  proved require limits.size == problem.homes.size
-  claim every other: List<Bed> {
-    if is_rearrangement(other, beds)
-        and are_within_limits(problem, limits, other)
-        and have_no_clash(problem, other) {
-      covered_count(other) <= result
-    }
-  }
-
-  is_loner = List.filled_by(beds.size, at => is_apart_from_all(problem, beds, at))
-  sharers = is_loner.count(is_one => not is_one)
-  sizes: List<Size> = limits.map(limit => min(limit, beds.size))
-  var most = beds.size
-  for weight in Set.of(sizes).keys() {
-    if weight == 0 { continue }
-
-    // Say that a loner weighs this much, and a sharer weighs 1. A home's guests then weigh no more
-    // than its room. Adding what the sharers lack gives the most that all could weigh as loners.
-    ceiling = (total_room(sizes, weight) + i128(weight - 1) * sharers) / weight
-    prove every other: List<Bed> {
-      if is_rearrangement(other, beds)
-          and are_within_limits(problem, limits, other)
-          and have_no_clash(problem, other) {
-        covered_count(other) <= ceiling
-      }
-    } by {
-      weighing_gives_a_ceiling(other, is_loner, sizes, weight)
-    }
-
-    if ceiling < most { most = Size(ceiling) }
-  }
-
-  most
-}
-
-fn total_room(sizes: [Size], weight: Size) -> i128 {
-  claim result == sizes.sum(size => room(size, weight))
-  claim 0 <= result <= sizes.size * (1 << 56)
-
-  var total = i128(0)
-  for size in sizes {
-    if size > 0 { total += max(size, weight) }
-  }
-
-  total
-}
-
-fn is_apart_from_all(problem: Problem, beds: [Bed], at: Size) -> Bool {
-  proved require at < beds.size and have_known_absences(problem, beds)
-  claim result == every other, bed in beds {
-    other == at or problem.are_apart(beds[at].absence, bed.absence)
-  }
-
-  for other, bed in beds {
-    if other != at and not problem.must_part(beds[at].absence, bed.absence) { return false }
-  }
-
-  true
 }
