@@ -1,5 +1,10 @@
 // Sorts one night's puppies into litters. Here a litter is any puppies that must all be kept apart
 // from each other, whether or not they're related.
+//
+// A matching keeps only littermates apart, so any litters give a true bound on cover, and larger
+// ones usually give a tighter one. Each puppy is in just one litter, so where groups overlap
+// there's a choice of which to keep whole. The search makes that choice in two ways, for two
+// purposes.
 import ./one_night { Bed, have_known_absences }
 import ./problem { Problem }
 
@@ -16,8 +21,12 @@ pub spec fn are_litters(problem: Problem, beds: [Bed], litter_of: [LitterId]) ->
   }
 }
 
-// Returns a litter for each bed. If no puppy is in two of the roster's groups, the litters are
-// those groups. Otherwise some puppies that must part may be in different litters.
+// Returns a litter for each bed, beginning them in the beds' order. If no puppy is in two of the
+// roster's groups and all can live with dogs, the litters are those groups. Otherwise some puppies
+// that must part may be in different litters. A loner could join any litter, but is in only one.
+//
+// Every branch is matched with these, so they decide which of several equally good plans is
+// printed.
 pub fn find_litters(problem: Problem, beds: [Bed]) -> List<LitterId> {
   proved require have_known_absences(problem, beds)
   claim are_litters(problem, beds, result)
@@ -26,6 +35,10 @@ pub fn find_litters(problem: Problem, beds: [Bed]) -> List<LitterId> {
 }
 
 // The same, but where groups overlap it's the large ones that stay whole, wherever they're listed.
+//
+// These are only for the night's ceiling, so they can end the search early but never change its
+// plan. `find_litters` may break up a large group, such as all the males, for the sake of a small
+// one that begins sooner. Its matchings then can't see that the large group is short of homes.
 pub fn find_large_litters(problem: Problem, beds: [Bed]) -> List<LitterId> {
   proved require have_known_absences(problem, beds)
   claim are_litters(problem, beds, result)
