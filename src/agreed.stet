@@ -1,8 +1,8 @@
 // The file of stays that families have agreed to.
 import json { Json }
 import time { Date }
-import ./nights { Span }
-import ./roster { Name, as_read, nights_in_ten_years }
+import ./names { Name, as_read }
+import ./nights { Span, nights_in_ten_years }
 
 // One stay. The roster may have changed since, so it needn't have these names or nights.
 pub data Entry { puppy: Name, host: Name, first_night: Date, last_night: Date }

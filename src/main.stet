@@ -8,7 +8,8 @@ import ./plan { Plan }
 import ./planner
 import ./problem { Problem }
 import ./report
-import ./roster { InvalidRoster, Roster }
+import ./roster { Roster }
+import ./roster_file
 import ./standing
 
 // Finds temporary homes for guide dog puppies, with few handovers.
@@ -45,7 +46,7 @@ fn main() -> u8 {
   }
 
   source = io.read(options.roster_file.path()) catch e { return report_error(2, "{e}") }
-  school = Roster.parse(source) catch e { return report_error(1, e.message) }
+  school = roster_file.parse(source) catch e { return report_error(1, e.message) }
   entries = options.agreed_file.map(file => agreed.parse(io.read(file.path()))) catch e {
     return match e {
       io.Error(unreadable) => report_error(2, "{unreadable}")

@@ -4,6 +4,9 @@ import time { Date }
 
 pub type Night = time.DayNumber
 
+// No dog is a puppy for this long, so a longer holiday has a mistyped year.
+pub const nights_in_ten_years = 3653
+
 // A run of nights as people write it. Both ends are included.
 pub data Dates { first_night: Date, last_night: Date }
   where first_night.day_number() <= last_night.day_number(), "last_night is before first_night"

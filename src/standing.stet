@@ -3,9 +3,10 @@ part proofs/standing
 
 import ./agreed { Entry, repeat_no_night }
 import ./board { Board }
+import ./names { as_read }
 import ./nights { Night, Span }
 import ./problem { AbsenceId, Problem }
-import ./roster { HostId, PuppyId, Roster, as_read }
+import ./roster { HostId, PuppyId, Roster }
 import ./rules { Route, host_on, obeys_rules }
 import ./moves { can_take, is_part_of }
 

@@ -23,18 +23,18 @@ const valid = `
 
 // Returns the message for the valid roster with one mistake put in it.
 fn complaint(right: Str, wrong: Str) -> Text {
-  _ = Roster.parse(valid.replace(right, wrong)) catch e { return e.message }
+  _ = parse(valid.replace(right, wrong)) catch e { return e.message }
   "accepted"
 }
 
 test "overlapping entries make one trip, and trips are in date order" {
-  trips = Roster.parse(valid).trips()
+  trips = parse(valid).trips()
   expect trips.map(trip => "{trip.puppy} {trip.dates.first_night} {trip.dates.last_night}")
     == ["1 2027-07-01 2027-07-01", "0 2027-07-03 2027-07-08"]
 }
 
 test "keeping apart goes both ways, but doesn't pass from one group to another" {
-  roster = Roster.parse(valid)
+  roster = parse(valid)
   expect [0, 1, 2].map(puppy => roster.apart_from(puppy)) == [[1], [0, 2], [1]]
 }
 
@@ -87,9 +87,9 @@ test "two hosts are accepted just if a reader can tell them apart" (start: Piece
     .replace(`"Chen"`, json.encode(b.map(piece => piece.typed).join("")))
 
   if seen_words(a).is_empty() or seen_words(b).is_empty() or seen_words(a) == seen_words(b) {
-    expect Roster.parse(roster) fails InvalidRoster { .. }
+    expect parse(roster) fails InvalidRoster { .. }
   } else {
-    expect Roster.parse(roster).hosts.size == 2
+    expect parse(roster).hosts.size == 2
   }
 }
 
@@ -124,7 +124,7 @@ test "a roster is refused just if two that must part have one raiser, and they'r
     }
   }
 
-  _ = Roster.parse(json.encode(school)) catch e {
+  _ = parse(json.encode(school)) catch e {
     expect fair_complaints.has(e.message)
     return
   }
