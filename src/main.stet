@@ -11,6 +11,7 @@ import ./report
 import ./roster { Roster }
 import ./roster_file
 import ./standing
+import ./trips { trips_of }
 
 // Finds temporary homes for guide dog puppies, with few handovers.
 data Options {
@@ -28,7 +29,7 @@ fn plan_and_report(school: Roster, entries: List<Entry>?, only_stays: Bool) -> T
 
   var to_solve = Problem.from_roster(school)
   verdicts = entries.map(all => standing.judge(school, edit to_solve, all))
-  old_routes = OldModule.place_night_by_night(school, school.trips(), to_solve.standing)
+  old_routes = OldModule.place_night_by_night(school, trips_of(school), to_solve.standing)
   night_by_night = Plan.checked(to_solve, old_routes) else fail OldPlanBrokeRules {}
   whole_stays = planner.plan_whole_stays(night_by_night)
   if only_stays { return report.saved_stays(school, whole_stays.plan) }

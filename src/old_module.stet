@@ -1,5 +1,6 @@
 // The calls into legacy/boarding.py. old_module.py answers this port.
-import ./roster { HostId, Roster, Trip }
+import ./roster { HostId, Roster }
+import ./trips { Trip }
 
 pub port OldModule {
   // For each trip, the hosts that pass the suitability check.

@@ -6,9 +6,10 @@ import ./rules { Route }
 import ./score { Score }
 import ./sketches { sketch }
 import ./standing { judge }
+import ./trips { trips_of }
 
 fn night_by_night(school: Roster, kept: [Route] = []) -> List<Route> {
-  OldModule.place_night_by_night(school, school.trips(), kept)
+  OldModule.place_night_by_night(school, trips_of(school), kept)
 }
 
 fn whole_stays(school: Roster, kept: [Route] = []) -> List<Route> {

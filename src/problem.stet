@@ -1,10 +1,12 @@
 // What planning needs to know: the roster as numbers, with the old module's word on suitability.
 import bitset { BitSet }
+import ./keeping_apart { is_barred, keeps_apart, lives_alone }
 import ./moves { is_uncovered }
 import ./nights { Night, Span }
 import ./old_module { OldModule }
 import ./roster { HostId, Limit, PuppyId, Roster }
 import ./rules { Route, host_on, obeys_rules }
+import ./trips { holidays_of, is_free, trips_of }
 
 pub type AbsenceId = Size
 
@@ -68,7 +70,7 @@ pub spec fn Problem.describes(self, school: Roster) -> Bool {
 spec fn Problem.has_hosts_of(self, school: Roster) -> Bool {
   @homes.size == school.hosts.size and every id, host in school.hosts {
     @homes[id].limit == host.limit and every night: Int {
-      @homes[id].free.any(span => span.has(night)) == school.is_free(host, night)
+      @homes[id].free.any(span => span.has(night)) == is_free(school, host, night)
     }
   }
 }
@@ -92,7 +94,7 @@ spec fn Problem.has_nights_away_of(self, school: Roster) -> Bool {
 spec fn Problem.has_groups_of(self, school: Roster) -> Bool {
   every absence in @absences {
     absence.puppy < school.puppies.size and every other in 0..school.puppies.size {
-      absence.apart_from.has(other) == school.keeps_apart(absence.puppy, other)
+      absence.apart_from.has(other) == keeps_apart(school, absence.puppy, other)
     }
   }
 }
@@ -100,7 +102,7 @@ spec fn Problem.has_groups_of(self, school: Roster) -> Bool {
 spec fn Problem.has_raisers_of(self, school: Roster) -> Bool {
   every absence in @absences {
     absence.puppy < school.puppies.size and every id, host in school.hosts {
-      if school.is_barred(absence.puppy, host.name) {
+      if is_barred(school, absence.puppy, host.name) {
         not absence.allowed_hosts.has(id)
       } else {
         not absence.barred_hosts.has(id)
@@ -125,16 +127,16 @@ pub fn Problem.from_roster(school: Roster) -> Problem {
       }
   }
 
-  holidays = school.holidays()
+  holidays = holidays_of(school)
   homes = school.hosts.map(host => Home {
     limit: host.limit,
     free: nights.without(host.free.map(dates => dates.span()), holidays.get(host.name) else []),
   })
 
-  trips = school.trips()
+  trips = trips_of(school)
   suitable_hosts = OldModule.suitable_hosts(school, trips)
   absences = List.filled_by(trips.size, id => {
-    apart_from = school.apart_from(trips[id].puppy)
+    apart_from = keeping_apart.apart_from(school, trips[id].puppy)
     barred_hosts = barred_among(school, suitable_hosts[id], apart_from)
     var allowed_hosts = suitable_hosts[id]
     allowed_hosts.retain(host => not barred_hosts.has(host))
@@ -144,7 +146,7 @@ pub fn Problem.from_roster(school: Roster) -> Problem {
       allowed_hosts,
       barred_hosts,
       apart_from: BitSet.of(apart_from),
-      lives_alone: school.puppies[trips[id].puppy].lives_alone(),
+      lives_alone: lives_alone(school.puppies[trips[id].puppy]),
     }
   })
 

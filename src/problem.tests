@@ -33,6 +33,6 @@ test "a host's own puppy bars a guest that can't live with dogs, though the host
 
 test "dates, limits and groups reach the old placement" {
   school = sketch(["xx", "xx", "xx"], ["2.", "11"], keep_apart: [(0, 1)])
-  expect OldModule.place_night_by_night(school, school.trips(), [])
+  expect OldModule.place_night_by_night(school, trips_of(school), [])
     == [[0, none], [1, 1], [0, none]]
 }

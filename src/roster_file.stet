@@ -1,5 +1,6 @@
 // Reads the roster, and refuses one that has a mistake.
 import json
+import ./keeping_apart { apart_from, keeps_apart }
 import ./names { Name, as_read }
 import ./nights { nights_in_ten_years }
 import ./roster { Puppy, Roster, uncovered_flag }
@@ -48,7 +49,7 @@ fn check_housemates(roster: Roster) {
     every a, first in roster.puppies {
       every b, second in roster.puppies {
         if first.raised_by is not none and first.raised_by == second.raised_by {
-          not roster.keeps_apart(a, b)
+          not keeps_apart(roster, a, b)
         }
       }
     }
@@ -56,7 +57,7 @@ fn check_housemates(roster: Roster) {
 
   for id, puppy in roster.puppies {
     raiser = puppy.raised_by else continue
-    for other in roster.apart_from(id) {
+    for other in apart_from(roster, id) {
       if roster.puppies[other].raised_by != raiser { continue }
       pair = "{puppy.name} and {roster.puppies[other].name}"
       fail InvalidRoster { message: "puppies: {pair} must be kept apart, but {raiser} raises both" }

@@ -1,7 +1,7 @@
 import ./exhaustive
 import ./random_schools { varied_school, with_any_raisers }
 
-const valid = `
+pub const valid_roster = `
   {
     "puppies": [
       {"name": "Alfie", "born": "2026-09-01", "away": [
@@ -23,19 +23,8 @@ const valid = `
 
 // Returns the message for the valid roster with one mistake put in it.
 fn complaint(right: Str, wrong: Str) -> Text {
-  _ = parse(valid.replace(right, wrong)) catch e { return e.message }
+  _ = parse(valid_roster.replace(right, wrong)) catch e { return e.message }
   "accepted"
-}
-
-test "overlapping entries make one trip, and trips are in date order" {
-  trips = parse(valid).trips()
-  expect trips.map(trip => "{trip.puppy} {trip.dates.first_night} {trip.dates.last_night}")
-    == ["1 2027-07-01 2027-07-01", "0 2027-07-03 2027-07-08"]
-}
-
-test "keeping apart goes both ways, but doesn't pass from one group to another" {
-  roster = parse(valid)
-  expect [0, 1, 2].map(puppy => roster.apart_from(puppy)) == [[1], [0, 2], [1]]
 }
 
 test "names that can't be told apart are refused" {
@@ -82,7 +71,7 @@ fn seen_words(name: [Piece]) -> List<Text> {
 test "two hosts are accepted just if a reader can tell them apart" (start: Pieces, end: Pieces) {
   a = start + [each(Piece.all)] + end
   b = start + [each(Piece.all)] + end
-  roster = valid
+  roster = valid_roster
     .replace(`"Baker"`, json.encode(a.map(piece => piece.typed).join("")))
     .replace(`"Chen"`, json.encode(b.map(piece => piece.typed).join("")))
 

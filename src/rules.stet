@@ -1,6 +1,7 @@
 // The rules that any plan has to obey, and a check that's proved to enforce exactly those.
 import ./problem { AbsenceId, Problem }
 import ./roster { HostId, Roster }
+import ./trips { is_free }
 
 // Where a puppy sleeps on each night of one absence. An uncovered night is none.
 pub type Route = List<HostId?>
@@ -161,7 +162,7 @@ pub proof fn rules_hold_for_the_roster(
   // A host has no guests unless it's free, and never more than its limit.
   claim every id, host in school.hosts {
     guest_count(problem, routes, id, night)
-      <= if school.is_free(host, night) { host.limit } else { 0 }
+      <= if is_free(school, host, night) { host.limit } else { 0 }
   }
 
   // No puppy is sent to an empty house: its host's own puppies are all at home.
