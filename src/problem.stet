@@ -63,7 +63,7 @@ pub type Problem {
 pub spec fn Problem.describes(self, school: Roster) -> Bool {
   @has_hosts_of(school)
     and @has_nights_away_of(school)
-    and @has_groups_of(school)
+    and @has_pairs_to_part_of(school)
     and @has_raisers_of(school)
 }
 
@@ -91,7 +91,8 @@ spec fn Problem.has_nights_away_of(self, school: Roster) -> Bool {
     }
 }
 
-spec fn Problem.has_groups_of(self, school: Roster) -> Bool {
+// This covers both `keep_apart` groups and puppies that can't live with dogs.
+spec fn Problem.has_pairs_to_part_of(self, school: Roster) -> Bool {
   every absence in @absences {
     absence.puppy < school.puppies.size and every other in 0..school.puppies.size {
       absence.apart_from.has(other) == keeps_apart(school, absence.puppy, other)

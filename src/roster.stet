@@ -25,7 +25,7 @@ pub spec fn Puppy.is_away(self, night: Int) -> Bool { @away.any(dates => dates.h
 
 pub data Host {
   name: Name,
-  limit: Limit,  // The most puppies on any one night.
+  limit: Limit,  // The most guests on any one night. The host's own puppies aren't guests.
   free: List<Dates>,
   hours_alone: HoursPerDay,  // The longest that a puppy would be left.
   lives_with: List<Company> = [],

@@ -157,8 +157,11 @@ fn keep_night(
 
   guests = kept.guests(night, host)
   if guests.size >= kept.problem.homes[host].limit { return :host_full }
-  if not kept.problem.absences[id].allowed_hosts.has(host) { return :kept_apart }
-  if guests.any(guest => kept.problem.must_part(id, guest)) { return :kept_apart }
+
+  // A suitable host is allowed unless they raise a puppy that this one must part from.
+  clashes_with_own_puppy = not kept.problem.absences[id].allowed_hosts.has(host)
+  clashes_with_guest = guests.any(guest => kept.problem.must_part(id, guest))
+  if clashes_with_own_puppy or clashes_with_guest { return :kept_apart }
 
   proof moves.one_more_bed_is_safe(kept.problem, kept.routes, id, night, host)
   kept.set_bed(id, night, host)
