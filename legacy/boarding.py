@@ -69,6 +69,61 @@ def place_night_by_night(absences, households, keep_apart, standing=()):
     `standing` is laid out like the result, and has the beds that families have agreed to. The
     caller has checked that they fit. Each night they're taken before any other.
     """
+    apart_from = _apart_from(absences, households, keep_apart)
+    raised = {home.name: {puppy.name for puppy in home.raises} for home in households}
+    agreed = _agreed_by_night(absences, standing)
+    suitable = [[home for home in households if is_suitable(home, absence)] for absence in absences]
+    beds = [[] for _ in absences]
+    for night, away in sorted(_away_by_night(absences).items()):
+        tonight = _Night(night, away, households, raised, apart_from)
+        for index, home in agreed[night].items():
+            tonight.give_bed(index, home)
+
+        for index in away:
+            if beds[index] and (last_home := beds[index][-1]):
+                tonight.find_bed(index, [last_home])
+
+        for index in away:
+            tonight.find_bed(index, suitable[index])
+            beds[index].append(tonight.beds.get(index))
+
+    return beds
+
+
+class _Night:
+    """The beds that have been given out on one night. A puppy is known by its absence's index."""
+
+    def __init__(self, night, away, households, raised, apart_from):
+        self.beds = {}
+        self._away = away
+        self._raised = raised
+        self._apart_from = apart_from
+        away_names = set(away.values())
+        # Only the households that can take guests tonight are listed.
+        self._guests = {
+            home.name: set() for home in households if home.is_free(night) and raised[home.name].isdisjoint(away_names)
+        }
+
+    def give_bed(self, index, home):
+        self.beds[index] = home
+        self._guests[home.name].add(self._away[index])
+
+    def find_bed(self, index, homes):
+        """Gives the puppy a bed in the first of `homes` that can take it, unless it has one already."""
+        if index in self.beds:
+            return
+        apart = self._apart_from[self._away[index]]
+        for home in homes:
+            if home.name not in self._guests:
+                continue
+            guests = self._guests[home.name]
+            if len(guests) < home.limit and guests.isdisjoint(apart) and self._raised[home.name].isdisjoint(apart):
+                self.give_bed(index, home)
+                return
+
+
+def _apart_from(absences, households, keep_apart):
+    """For each puppy's name, the names of those that it mustn't share a home with."""
     apart_from = defaultdict(set)
     for group in keep_apart:
         for name in group:
@@ -79,55 +134,23 @@ def place_night_by_night(absences, households, keep_apart, standing=()):
     alone = {puppy.name for puppy in puppies if "dogs" in puppy.cannot_live_with}
     for name in everyone:
         apart_from[name].update(everyone if name in alone else alone)
+    return apart_from
 
-    away = defaultdict(list)
+
+def _away_by_night(absences):
+    """For each night, the name of each puppy that's away, by its absence's index."""
+    away = defaultdict(dict)
     for index, absence in enumerate(absences):
         for night in absence.nights():
-            away[night].append(index)
+            away[night][index] = absence.puppy.name
+    return away
 
+
+def _agreed_by_night(absences, standing):
+    """For each night, each puppy's agreed Household, by its absence's index."""
     agreed = defaultdict(dict)
     for index, homes in enumerate(standing):
         for offset, home in enumerate(homes):
             if home is not None:
                 agreed[absences[index].first_night + timedelta(days=offset)][index] = home
-
-    raised = {home.name: {puppy.name for puppy in home.raises} for home in households}
-    raisers = {puppy.name: home.name for home in households for puppy in home.raises}
-    suitable = [[home for home in households if is_suitable(home, absence)] for absence in absences]
-    beds = [[] for _ in absences]
-    for night in sorted(away):
-        guests = {home.name: set() for home in households if home.is_free(night)}
-        for index in away[night]:
-            if raiser := raisers.get(absences[index].puppy.name):
-                guests.pop(raiser, None)
-
-        def take_first_bed(index, homes):
-            name = absences[index].puppy.name
-            for home in homes:
-                here = guests.get(home.name)
-                if here is None or len(here) >= home.limit:
-                    continue
-                if here.isdisjoint(apart_from[name]) and raised[home.name].isdisjoint(apart_from[name]):
-                    here.add(name)
-                    beds[index].append(home)
-                    return True
-            return False
-
-        agreed_tonight = agreed[night]
-        for index, home in agreed_tonight.items():
-            guests[home.name].add(absences[index].puppy.name)
-            beds[index].append(home)
-
-        waiting = []
-        for index in away[night]:
-            if index in agreed_tonight:
-                continue
-            last_home = beds[index][-1] if beds[index] else None
-            if last_home is None or not take_first_bed(index, [last_home]):
-                waiting.append(index)
-
-        for index in waiting:
-            if not take_first_bed(index, suitable[index]):
-                beds[index].append(None)
-
-    return beds
+    return agreed
