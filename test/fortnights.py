@@ -1,8 +1,7 @@
 """Helpers for timing the built program on a fortnight when a whole school is away."""
-import json
-import os
-import subprocess
 import time
+
+from program import run
 
 
 def july(first, last):
@@ -21,16 +20,10 @@ def litters_of(names):
     return [names[at : at + 6] for at in range(0, len(names), 6)]
 
 
-def run(seconds, roster, *options):
-    with open("roster.json", "w") as file:
-        json.dump(roster, file)
-    return subprocess.check_output([os.environ["PROGRAM"], "roster.json", *options], text=True, timeout=seconds)
-
-
-def plan(title, seconds, roster, *options):
+def plan(title, seconds, roster, agreed=None):
     """Returns the whole-stay plan's uncovered nights and handovers, and whether it's said to be the fullest."""
     started = time.monotonic()
-    lines = run(seconds, roster, *options).splitlines()
+    lines = run(roster, agreed=agreed, seconds=seconds).splitlines()
     *_, handovers, uncovered = next(line for line in lines if line.startswith("Whole stays")).split()
     print(f"{title}: {time.monotonic() - started:.1f} s, {uncovered} uncovered, {handovers} handovers", flush=True)
     return int(uncovered), int(handovers), not lines[-1].startswith("Another plan")

@@ -1,13 +1,15 @@
 #!/usr/bin/env python3
 """Runs the built program on a year of a large school, and checks the rules on what it prints."""
 import json
-import os
 import random
 import re
-import subprocess
+import sys
 import time
 from collections import defaultdict
 from datetime import date
+
+sys.dont_write_bytecode = True
+from program import run
 
 NEW_YEAR = date(2027, 1, 1).toordinal()
 COMPANY = ["cats", "dogs", "small_pets", "small_children"]
@@ -112,12 +114,6 @@ def check_plan(roster, rows):
     return len(beds), stays, handovers, list(beds.values()).count("UNCOVERED")
 
 
-def run(roster, *options):
-    with open("roster.json", "w") as file:
-        json.dump(roster, file)
-    return subprocess.check_output([os.environ["PROGRAM"], "roster.json", *options], text=True)
-
-
 def check_school(puppy_count, host_count):
     roster = make_roster(puppy_count, host_count)
     started = time.monotonic()
@@ -139,16 +135,13 @@ def check_replanning(puppy_count, host_count):
     """Saves a plan, has every tenth host drop out, and checks that only their nights move."""
     roster = make_roster(puppy_count, host_count)
     saved = run(roster, "--stays")
-    with open("agreed.json", "w") as file:
-        file.write(saved)
-
     agreed = beds_of((stay["puppy"], stay["first_night"], stay["last_night"], stay["host"]) for stay in json.loads(saved))
     gone = {host["name"] for host in roster["hosts"][::10]}
     del roster["hosts"][::10]
     kept = [bed for bed in agreed if bed[2] not in gone]
     assert 0 < len(kept) < len(agreed)
 
-    sections = run(roster, "--agreed", "agreed.json").split("\n\n")
+    sections = run(roster, agreed=saved).split("\n\n")
     old, new, not_kept, to_agree = (cells(section, 2) for section in sections[:4])
     assert check_plan(roster, new)[3] <= check_plan(roster, old)[3]
     old_beds, new_beds, lost = (beds_of((*row[:3], row[4]) for row in rows) for rows in (old, new, not_kept))
@@ -160,8 +153,7 @@ def check_replanning(puppy_count, host_count):
 def check_raisers(puppy_count, host_count):
     """Saves a plan, has hosts raise a third of the puppies, and plans both afresh and around what was saved."""
     roster = make_roster(puppy_count, host_count)
-    with open("agreed.json", "w") as file:
-        file.write(run(roster, "--stays"))
+    saved = run(roster, "--stays")
 
     rng = random.Random(2)
     hosts, raised = [host["name"] for host in roster["hosts"]], defaultdict(list)
@@ -170,7 +162,7 @@ def check_raisers(puppy_count, host_count):
         raised[puppy["raised_by"]].append(puppy)
 
     afresh = run(roster).split("\n\n")
-    replanned = run(roster, "--agreed", "agreed.json").split("\n\n")
+    replanned = run(roster, agreed=saved).split("\n\n")
     for section in afresh[:2] + replanned[:2]:
         check_plan(roster, cells(section, 2))
     assert {row[5] for row in cells(replanned[2], 2)} == {"host not free", "kept apart"}

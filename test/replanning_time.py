@@ -6,7 +6,8 @@ import sys
 import time
 
 sys.dont_write_bytecode = True
-from fortnights import fortnight, july, plan, run
+from fortnights import fortnight, july, plan
+from program import run
 
 
 def parts_of(saved, males):
@@ -27,12 +28,10 @@ def check_replanning(puppy_count, most_parts=None):
     roster, names = fortnight(puppy_count, puppy_count // 2 - 10)
     roster["keep_apart"] = [names[::2]]
     started = time.monotonic()
-    saved = json.loads(run(60, roster, "--stays"))
+    saved = json.loads(run(roster, "--stays", seconds=60))
     seconds = 3 * (time.monotonic() - started) + 2  # This allows for a busy machine.
     for title, stays in list(parts_of(saved, set(names[::2])).items())[:most_parts]:
-        with open("agreed.json", "w") as file:
-            json.dump(stays, file)
-        assert plan(f"{puppy_count} puppies, keeping {title}", seconds, roster, "--agreed", "agreed.json") == (140, 0, True)
+        assert plan(f"{puppy_count} puppies, keeping {title}", seconds, roster, agreed=json.dumps(stays)) == (140, 0, True)
 
 
 check_replanning(1200, most_parts=1)
