@@ -2,30 +2,57 @@
 """Times schools in which a large group, or puppies that can't live with dogs, cut across the litters."""
 import random
 import sys
+from collections import namedtuple
 
 sys.dont_write_bytecode = True
 from fortnights import fortnight, july, litters_of, plan
 
+# What an earlier and much slower search got for each random school.
+Benchmark = namedtuple("Benchmark", "seed uncovered handovers gave_up")
+BENCHMARKS = [
+    Benchmark(seed=0, uncovered=168, handovers=0, gave_up=False),
+    Benchmark(seed=1, uncovered=56, handovers=0, gave_up=False),
+    Benchmark(seed=2, uncovered=10, handovers=0, gave_up=False),
+    Benchmark(seed=3, uncovered=98, handovers=0, gave_up=False),
+    Benchmark(seed=4, uncovered=98, handovers=0, gave_up=True),
+    Benchmark(seed=5, uncovered=190, handovers=3, gave_up=False),
+    Benchmark(seed=6, uncovered=252, handovers=0, gave_up=False),
+    Benchmark(seed=7, uncovered=140, handovers=0, gave_up=False),
+    Benchmark(seed=8, uncovered=70, handovers=0, gave_up=True),
+    Benchmark(seed=9, uncovered=196, handovers=0, gave_up=False),
+    Benchmark(seed=10, uncovered=252, handovers=0, gave_up=True),
+    Benchmark(seed=11, uncovered=140, handovers=1, gave_up=False),
+]
 
-def check_crossing_groups():
+
+def school_with_males(first_male):
+    """Every other puppy is male, and there are ten more males than homes."""
     roster, names = fortnight(240, 110)
-    for first_male in (0, 1):
-        roster["keep_apart"] = litters_of(names) + [names[first_male::2]]
-        assert plan(f"males from P{first_male}", 10, roster) == (140, 0, True)
+    roster["keep_apart"] = litters_of(names) + [names[first_male::2]]
+    return roster
 
-    # No matching shows that this school's plan is the fullest, so the search uses all of its tries.
+
+def check_males_in_either_order():
+    for first_male in (0, 1):
+        assert plan(f"males from P{first_male}", 10, school_with_males(first_male)) == (140, 0, True)
+
+
+def check_search_that_uses_every_try():
+    """No ceiling shows that this school's plan is the fullest, so the search can't stop early."""
+    roster = school_with_males(1)
     for puppy in roster["puppies"][60:66]:
         puppy["needs_fenced_garden"] = True
     for host in roster["hosts"][:2]:
         host["has_fenced_garden"] = True
     assert plan("two gardens for one litter", 10, roster)[:2] == (154, 0)
 
-    # Speed isn't bought with worse plans, so each has to match the score that a much slower search got.
-    to_match = [(168, 0), (56, 0), (10, 0), (98, 0), (98, 0), (190, 3), (252, 0), (140, 0), (70, 0), (196, 0), (252, 0), (140, 1)]
-    for seed, score in enumerate(to_match):
-        uncovered, handovers, is_fullest = plan(f"random school {seed}", 10, random_crossing_school(seed))
-        assert (uncovered, handovers) <= score
-        assert is_fullest or seed in (4, 8, 10)  # It gave up on those three.
+
+def check_random_schools():
+    """Speed isn't bought with worse plans, and the search may only give up where the slower one did."""
+    for slower in BENCHMARKS:
+        uncovered, handovers, is_fullest = plan(f"random school {slower.seed}", 10, random_crossing_school(slower.seed))
+        assert (uncovered, handovers) <= (slower.uncovered, slower.handovers)
+        assert is_fullest or slower.gave_up
 
 
 def random_crossing_school(seed):
@@ -53,5 +80,7 @@ def check_loners():
     assert plan("30 that can't live with dogs", 10, roster) == (140, 0, True)
 
 
-check_crossing_groups()
+check_males_in_either_order()
+check_search_that_uses_every_try()
+check_random_schools()
 check_loners()
