@@ -4,7 +4,7 @@
 None.
 
 ## Rules that must always hold
-Rules 1 to 5 hold in both plans, whatever was agreed.
+These hold whatever was agreed, and 1 to 5 hold in both plans.
 
 1. Each night that a puppy is away, it has exactly one host or is flagged as uncovered.
 2. No home has more guests on a night than its limit, which may be 0. A host's own puppy isn't a guest.
@@ -33,8 +33,7 @@ Rules 1 to 5 hold in both plans, whatever was agreed.
   only once the roster has no other mistake.
 - A repeated `--stays` is accepted. A repeated `--agreed` is refused even if it names the same file.
 - A `raised_by` of null is the same as none, but a blank one is a mistake.
-- An agreed night that's lost to a host's own puppy, or because a puppy can't live with dogs, has the reason
-  `kept apart`, unless an earlier reason applies. Suitability goes only by `lives_with`.
+- A host's own puppy doesn't count as `dogs` in `lives_with`, so it never makes that host `not suitable`.
 - The same roster and agreed stays always get the same plan.
 - Two agreed entries are for one puppy if its names read the same, even if it isn't in the roster. If
   they share a night, the error spells the name as the later one does.

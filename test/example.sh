@@ -1,15 +1,22 @@
 #!/bin/sh
-# Checks that the built program prints what README.md shows for its examples.
+# Runs the commands in README.md as they're shown, and checks that they print what it says.
 set -e
 project=$(dirname "$0")/..
-"$PROGRAM" "$project/examples/july.json" > printed
-sed -n '/^NIGHT BY NIGHT/,/^No plan can cover/p' "$project/README.md" | diff - printed
+cp -R "$project/examples" .
+mkdir -p tmp
+ln -s "$PROGRAM" tmp/main
+sed -n '/^```sh$/,/^```$/p' "$project/README.md" | grep -v '^```' > commands
+sh -e commands > printed
 
-# Save, change the roster, replan and save again.
-"$PROGRAM" "$project/examples/july.json" --stays > agreed.json
-sed '/"2027-07-12"/s/2027-07-01/2027-07-06/' "$project/examples/july.json" > roster.json
+# The first report is shown whole.
+sed -n '/^NIGHT BY NIGHT/,/^No plan can cover/p' "$project/README.md" > shown
+tmp/main examples/july.json | diff shown -
+head -n "$(wc -l < shown)" printed | diff shown -
+
+# Of the second, only the tables about agreed stays are.
 tables='/^AGREED BUT NOT KEPT/,/^Baker/p'
-"$PROGRAM" roster.json --agreed agreed.json | sed -n "$tables" > printed
-sed -n "$tables" "$project/README.md" | diff - printed
-"$PROGRAM" roster.json --agreed agreed.json --stays > new.json
-[ "$("$PROGRAM" --agreed new.json roster.json | grep -c '^None$')" = 2 ]
+sed -n "$tables" "$project/README.md" > shown
+sed -n "$tables" printed | diff shown -
+
+# After saving again, nothing is lost and nothing is left to agree.
+[ "$(tmp/main --agreed agreed.json examples/july_changed.json | grep -c '^None$')" = 2 ]
